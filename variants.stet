@@ -1,0 +1,95 @@
+// Derives a motif's variants, and rejects those that break the limits.
+
+import ./beats { Ticks }
+import ./scale { Pitch, Scale }
+
+// A note of a motif.
+pub data Tone { pitch: Pitch, ticks: Ticks }
+
+// The lowest and the highest pitch allowed, and the most semitones from one note to the next.
+pub data Limits { low: Pitch, high: Pitch, max_leap: Size }
+
+pub fn Limits.allows_pitch(self, pitch: Pitch) -> Bool { @low <= pitch <= @high }
+pub fn Limits.allows_leap(self, from: Pitch, to: Pitch) -> Bool { (to - from).abs() <= @max_leap }
+
+// Which of the motif's notes a variant keeps, from `first` to `last` inclusive, and whether they're
+// turned upside down around the motif's first note.
+pub data Shape { first: Size, last: Size, is_flipped: Bool }
+
+// How a variant is made from the motif. The shift is in steps of the scale, and comes after the
+// flip.
+pub data Recipe { shape: Shape, shift: Int }
+
+// A note of a variant. Its start is in ticks from the variant's own.
+pub data VariantNote { start: Int, ticks: Int, pitch: Pitch, motif_note: Size }
+
+pub data Variant { recipe: Recipe, notes: List<VariantNote> } where notes.size >= 1
+
+// A note of a variant that hasn't been shifted into place yet, so it may be beyond the scale's
+// ends.
+data Sketched { degree: Int, ticks: Int, motif_note: Size }
+
+// Returns every variant that keeps within the limits. The motif has to be in the scale.
+pub fn derive(motif: [Tone], scale: Scale, limits: Limits) -> List<Variant> {
+  require motif.size >= 1
+
+  var variants = List<Variant>()
+  for shape in shapes(motif.size) {
+    sketch = sketch_of(motif, scale, shape)
+    for opening_degree in 0..scale.degree_count() {
+      shift = opening_degree - sketch[0].degree
+      notes = shifted(sketch, scale, shift) else continue
+      if is_within(notes, limits) {
+        variants.push(Variant { recipe: Recipe { shape, shift }, notes })
+      }
+    }
+  }
+
+  variants
+}
+
+// The whole motif, and each of its heads and tails, either way up.
+fn shapes(motif_size: Int) -> List<Shape> {
+  var found = List<Shape>()
+  for is_flipped in [false, true] {
+    for last in reverse 0..motif_size { found.push(Shape { first: 0, last, is_flipped }) }
+    for first in 1..motif_size {
+      found.push(Shape { first, last: motif_size - 1, is_flipped })
+    }
+  }
+
+  found
+}
+
+fn sketch_of(motif: [Tone], scale: Scale, shape: Shape) -> List<Sketched> {
+  axis = degree_in(scale, motif[0])
+  var sketch = List<Sketched>()
+  for motif_note in shape.first..=shape.last {
+    upright = degree_in(scale, motif[motif_note])
+    degree = if shape.is_flipped { 2 * axis - upright } else { upright }
+    sketch.push(Sketched { degree, ticks: motif[motif_note].ticks, motif_note })
+  }
+
+  sketch
+}
+
+fn degree_in(scale: Scale, tone: Tone) -> Int {
+  scale.degree_of(tone.pitch) else panic("the motif was checked against the scale")
+}
+
+// Returns none if a note would fall off either end of the scale.
+fn shifted(sketch: [Sketched], scale: Scale, shift: Int) -> List<VariantNote>? {
+  var notes = List<VariantNote>(), start = 0
+  for note in sketch {
+    pitch = try scale.pitch_at(note.degree + shift)
+    notes.push(VariantNote { start, ticks: note.ticks, pitch, motif_note: note.motif_note })
+    start += note.ticks
+  }
+
+  notes
+}
+
+fn is_within(notes: [VariantNote], limits: Limits) -> Bool {
+  notes.all(note => limits.allows_pitch(note.pitch))
+    and every i in 1..notes.size { limits.allows_leap(notes[i - 1].pitch, notes[i].pitch) }
+}

@@ -1,0 +1,47 @@
+// C, D, F and E, as two eighths, a quarter and a half.
+const motif: List<Tone> = [
+  Tone { pitch: 60, ticks: 240 },
+  Tone { pitch: 62, ticks: 240 },
+  Tone { pitch: 65, ticks: 480 },
+  Tone { pitch: 64, ticks: 960 },
+]
+
+const no_limits = Limits { low: 0, high: 127, max_leap: 127 }
+const whole = Shape { first: 0, last: 3, is_flipped: false }
+
+// Returns each note's pitch and length, or nothing if the variant was rejected.
+fn made_by(recipe: Recipe, limits: Limits = no_limits) -> List<(Int, Int)> {
+  variants = derive(motif, Scale.major(60), limits)
+  variant = variants.first_where(each => each.recipe == recipe) else return []
+  variant.notes.map(note => (Int(note.pitch), note.ticks))
+}
+
+test "the motif is one of its own variants" {
+  expect made_by(Recipe { shape: whole, shift: 0 }) == [(60, 240), (62, 240), (65, 480), (64, 960)]
+}
+
+test "a shift moves by steps of the scale" {
+  expect made_by(Recipe { shape: whole, shift: 1 }) == [(62, 240), (64, 240), (67, 480), (65, 960)]
+}
+
+test "a flip mirrors the motif around its first note" {
+  flipped = Recipe { shape: Shape { ..whole, is_flipped: true }, shift: 0 }
+  expect made_by(flipped) == [(60, 240), (59, 240), (55, 480), (57, 960)]
+}
+
+test "a fragment is the motif's head or its tail" {
+  expect made_by(Recipe { shape: Shape { ..whole, last: 1 }, shift: 0 }) == [(60, 240), (62, 240)]
+  expect made_by(Recipe { shape: Shape { ..whole, first: 2 }, shift: 0 }) == [(65, 480), (64, 960)]
+}
+
+test "a variant may touch the ends of the range, but not leave it" {
+  limits = Limits { ..no_limits, low: 60, high: 65 }
+  expect made_by(Recipe { shape: whole, shift: 0 }, limits).size == 4
+  expect made_by(Recipe { shape: whole, shift: each(-1, 1) }, limits).is_empty()
+}
+
+test "a leap is measured in semitones, after the shift" {
+  limits = Limits { ..no_limits, max_leap: 3 }
+  expect made_by(Recipe { shape: whole, shift: 0 }, limits).size == 4   // From D to F.
+  expect made_by(Recipe { shape: whole, shift: 2 }, limits).is_empty()  // From F to A.
+}
