@@ -1,6 +1,7 @@
 // Derives a motif's variants, and rejects those that break the limits.
 
 import ./beats { Ticks }
+import ./ornaments { Ornament, Sketched }
 import ./scale { Pitch, Scale }
 
 // A note of a motif.
@@ -16,18 +17,14 @@ pub fn Limits.allows_leap(self, from: Pitch, to: Pitch) -> Bool { (to - from).ab
 // turned upside down around the motif's first note.
 pub data Shape { first: Size, last: Size, is_flipped: Bool }
 
-// How a variant is made from the motif. The shift is in steps of the scale, and comes after the
-// flip.
-pub data Recipe { shape: Shape, shift: Int }
+// How a variant is made from the motif. The shape is decorated, and then shifted by steps of the
+// scale.
+pub data Recipe { shape: Shape, shift: Int, ornament: Ornament = :plain }
 
 // A note of a variant. Its start is in ticks from the variant's own.
-pub data VariantNote { start: Int, ticks: Int, pitch: Pitch, motif_note: Size }
+pub data VariantNote { start: Int, ticks: Int, pitch: Pitch, motif_note: Size, detour: Int }
 
 pub data Variant { recipe: Recipe, notes: List<VariantNote> } where notes.size >= 1
-
-// A note of a variant that hasn't been shifted into place yet, so it may be beyond the scale's
-// ends.
-data Sketched { degree: Int, ticks: Int, motif_note: Size }
 
 // Returns every variant that keeps within the limits. The motif has to be in the scale.
 pub fn derive(motif: [Tone], scale: Scale, limits: Limits) -> List<Variant> {
@@ -35,12 +32,13 @@ pub fn derive(motif: [Tone], scale: Scale, limits: Limits) -> List<Variant> {
 
   var variants = List<Variant>()
   for shape in shapes(motif.size) {
-    sketch = sketch_of(motif, scale, shape)
-    for opening_degree in 0..scale.degree_count() {
-      shift = opening_degree - sketch[0].degree
-      notes = shifted(sketch, scale, shift) else continue
-      if is_within(notes, limits) {
-        variants.push(Variant { recipe: Recipe { shape, shift }, notes })
+    plain = sketch_of(motif, scale, shape)
+    for ornament in Ornament.all {
+      sketch = ornaments.decorated(plain, ornament) else continue
+      for opening_degree in 0..scale.degree_count() {
+        recipe = Recipe { shape, ornament, shift: opening_degree - sketch[0].degree }
+        notes = shifted(sketch, scale, recipe.shift) else continue
+        if is_within(notes, limits) { variants.push(Variant { recipe, notes }) }
       }
     }
   }
@@ -81,9 +79,10 @@ fn degree_in(scale: Scale, tone: Tone) -> Int {
 fn shifted(sketch: [Sketched], scale: Scale, shift: Int) -> List<VariantNote>? {
   var notes = List<VariantNote>(), start = 0
   for note in sketch {
-    pitch = try scale.pitch_at(note.degree + shift)
-    notes.push(VariantNote { start, ticks: note.ticks, pitch, motif_note: note.motif_note })
-    start += note.ticks
+    Sketched { degree, ticks, motif_note, detour } = note
+    pitch = try scale.pitch_at(degree + detour + shift)
+    notes.push(VariantNote { start, ticks, pitch, motif_note, detour })
+    start += ticks
   }
 
   notes

@@ -45,3 +45,13 @@ test "a leap is measured in semitones, after the shift" {
   expect made_by(Recipe { shape: whole, shift: 0 }, limits).size == 4   // From D to F.
   expect made_by(Recipe { shape: whole, shift: 2 }, limits).is_empty()  // From F to A.
 }
+
+test "the limits apply to the decorated variant" {
+  passing = Recipe { shape: whole, shift: 0, ornament: :passing }
+  expect made_by(passing, Limits { ..no_limits, max_leap: 2 })
+    == [(60, 240), (62, 120), (64, 120), (65, 480), (64, 960)]
+
+  // The run starts by leaping from C to E.
+  expect made_by(Recipe { ..passing, ornament: :running }, Limits { ..no_limits, max_leap: 3 })
+    .is_empty()
+}
