@@ -1,6 +1,6 @@
 // Derives a motif's variants, and rejects those that break the limits.
 
-import ./beats { Ticks }
+import ./beats { Ticks, beat }
 import ./ornaments { Ornament, Sketched }
 import ./scale { Pitch, Scale }
 
@@ -26,8 +26,29 @@ pub data VariantNote { start: Int, ticks: Int, pitch: Pitch, motif_note: Size, d
 
 pub data Variant { recipe: Recipe, notes: List<VariantNote> } where notes.size >= 1
 
+pub fn Variant.first_pitch(self) -> Pitch { @notes[0].pitch }
+pub fn Variant.last_note(self) -> VariantNote { @notes[@notes.size - 1] }
+
+// The beats that it takes up in a phrase, where its last note is held until the next beat.
+pub fn Variant.beats(self) -> Int { (@last_note().start + @last_note().ticks).ceil_div(beat) }
+
+// All that phrases are built from. The motif's length in beats serves as the length of a bar.
+pub data Material { motif_size: Size, bar: Int, limits: Limits, variants: List<Variant> }
+
+pub fn Material.new(motif: [Tone], scale: Scale, limits: Limits) -> Material {
+  require motif.size >= 1
+
+  bar = motif.sum(tone => tone.ticks).ceil_div(beat)
+  Material { motif_size: motif.size, bar, limits, variants: derive(motif, scale, limits) }
+}
+
+// The number of the motif's notes that the variant leaves out.
+pub fn Material.notes_dropped(self, variant: Variant) -> Int {
+  @motif_size - (variant.recipe.shape.last - variant.recipe.shape.first + 1)
+}
+
 // Returns every variant that keeps within the limits. The motif has to be in the scale.
-pub fn derive(motif: [Tone], scale: Scale, limits: Limits) -> List<Variant> {
+fn derive(motif: [Tone], scale: Scale, limits: Limits) -> List<Variant> {
   require motif.size >= 1
 
   var variants = List<Variant>()

@@ -1,0 +1,66 @@
+import ./scale { Scale }
+import ./variants { Limits, Tone }
+
+// Prefers few figures and small joins.
+type Smooth {}
+
+Smooth is Costs {
+  fn of_figure(self, _figure: Figure) -> Int { 100 }
+  fn of_join(self, before: Variant, after: Variant) -> Int {
+    (after.first_pitch() - before.last_note().pitch).abs()
+  }
+}
+
+fn quarters(pitches: [Pitch], max_leap: Size) -> Material {
+  motif = pitches.map(pitch => Tone { pitch, ticks: beat })
+  Material.new(motif, Scale.major(60), Limits { low: 60, high: 72, max_leap })
+}
+
+test "a phrase is filled up to its ending" {
+  material = quarters([60, 62, 64], 2)
+  figures = cheapest(material, Goal { beats: 5, ending: 69, follows: [60] }, Smooth {})
+    else panic("it fits")
+  pitches = figures.flat_map(figure => figure.variant.notes.map(note => note.pitch))
+  expect pitches[0] <= 62 and pitches.last() == 69
+  expect figures[0].start == 0 and figures.sum(figure => figure.beats) == 5
+}
+
+test "an ending that's too far away isn't reached" {
+  material = quarters([60, 62, 64], 2)
+  expect cheapest(material, Goal { beats: 1, ending: 72, follows: [60] }, Smooth {}) is none
+}
+
+test "a phrase has to be able to follow each of the notes that it's played after" {
+  material = quarters([60, 62, 64], 2)
+  expect cheapest(material, Goal { beats: 8, ending: 60, follows: [60, 64] }, Smooth {}) is not none
+  expect cheapest(material, Goal { beats: 8, ending: 60, follows: [60, 65] }, Smooth {}) is none
+}
+
+test "a motif whose only leap is too large isn't replaced by single notes" {
+  expect cheapest(quarters([60, 72], 5), Goal { beats: 16, ending: 60 }, Smooth {}) is none
+}
+
+// Tries every run of variants. `heard` is the pitch before, and `ticks_left` is what's left to
+// fill.
+fn can_be_filled(material: Material, heard: Int, ticks_left: Int, ending: Int) -> Bool {
+  material.variants.any(variant => {
+    last = variant.notes[variant.notes.size - 1]
+    if (variant.notes[0].pitch - heard).abs() > material.limits.max_leap { return false }
+    if last.start >= ticks_left { return false }
+
+    ticks_after = ticks_left - (last.start + last.ticks).round_up(480)
+    if last.pitch == ending and ticks_after <= 4 * 480 { return true }
+    variant.notes[0].motif_note != last.motif_note
+      and can_be_filled(material, last.pitch, ticks_after, ending)
+  })
+}
+
+test "a phrase is found exactly when trying every run finds one" {
+  material = quarters([60, each(60, 64, 67), each(62, 72)], each(1, 2, 4))
+  for beats in 1..=7 {
+    for ending in [60, 65, 71] {
+      found = cheapest(material, Goal { beats, ending, follows: [62] }, Smooth {})
+      expect (found is not none) == can_be_filled(material, 62, beats * 480, ending)
+    }
+  }
+}
