@@ -1,0 +1,92 @@
+// What the user asks for, and where each phrase of it falls.
+
+import ./beats { Beats }
+import ./scale { Pitch, Scale }
+import ./variants { Limits, Tone }
+
+pub data Outline { beats: Beats, ending: Pitch }
+
+// One phrase of a plan. Phrases are numbered from 0, and may refer only to earlier ones.
+pub type Part = grown(Outline) | repeat(Size)
+
+pub data Brief { motif: List<Tone>, scale: Scale, limits: Limits, plan: List<Part> }
+
+// Why a brief can't be turned into a melody. Each number is that of the note or phrase at fault.
+pub type BriefError =
+  | empty_motif
+  | motif_note_not_in_scale(Size)
+  | empty_range
+  | ending_not_in_scale(Size)
+  | ending_out_of_range(Size)
+  | source_not_earlier(Size)
+  | nothing_fits(Size)
+
+BriefError is Shown {
+  fn text(self) -> Text {
+    match self {
+      :empty_motif => "the motif has no notes"
+      :motif_note_not_in_scale(note) => "note {note} of the motif isn't in the scale"
+      :empty_range => "the lowest pitch allowed is above the highest"
+      :ending_not_in_scale(phrase) => "phrase {phrase} ends on a note that isn't in the scale"
+      :ending_out_of_range(phrase) => "phrase {phrase} ends outside the allowed range"
+      :source_not_earlier(phrase) => "phrase {phrase} refers to one that doesn't come before it"
+      :nothing_fits(phrase) =>
+        "no variants fill phrase {phrase} and reach its ending within the limits"
+    }
+  }
+}
+
+// The phrase that this one is made from, if any.
+pub fn Part.source(self) -> Size? {
+  match self {
+    :grown(_) => none
+    :repeat(source) => source
+  }
+}
+
+// Finds every mistake that can be seen without a search.
+pub fn Brief.check(self) fails BriefError {
+  if @motif.is_empty() { fail :empty_motif }
+  if @motif.find_where(tone => not @scale.has(tone.pitch)) is some(note) {
+    fail :motif_note_not_in_scale(note)
+  }
+
+  if @limits.low > @limits.high { fail :empty_range }
+  for phrase, part in @plan {
+    if part.source() is some(source) and source >= phrase { fail :source_not_earlier(phrase) }
+    :grown(outline) = part else continue
+    if not @scale.has(outline.ending) { fail :ending_not_in_scale(phrase) }
+    if not @limits.allows_pitch(outline.ending) { fail :ending_out_of_range(phrase) }
+  }
+}
+
+// A phrase's place in the melody, starting on the beat `start`. `original` is the grown phrase that
+// it sounds the same as, which is itself unless it's a repeat. `follows` has the pitch before each
+// place where a grown phrase is heard, so that it can be made to join at its repeats too.
+pub data Slot { start: Int, beats: Beats, ending: Pitch, original: Size, follows: List<Pitch> = [] }
+
+// The plan has to be from a brief that passed its check.
+pub fn lay_out(plan: [Part]) -> List<Slot> {
+  var slots = List<Slot>(), start = 0
+  for phrase, part in plan {
+    slot = match part {
+      :grown(outline) => Slot {
+        start,
+        beats: outline.beats,
+        ending: outline.ending,
+        original: phrase,
+      }
+      :repeat(source) => Slot { ..slots[source], start }
+    }
+
+    start += slot.beats
+    slots.push(slot)
+  }
+
+  for phrase in 1..slots.size {
+    heard = slots[phrase - 1].ending
+    slots[slots[phrase].original].follows.push_unique(heard)
+  }
+
+  slots
+}
