@@ -2,7 +2,39 @@
 
 pub module
 
+import ./beats as timing
+import ./brief
+import ./melody
+import ./note
+import ./ornaments
 import ./scale
+import ./variants
 
-pub type Pitch = scale.Pitch
+// Ticks in one beat.
+pub const beat = timing.beat
+
+// What you bring.
+pub type Brief = brief.Brief
+pub type Tone = variants.Tone
 pub type Scale = scale.Scale
+pub type Limits = variants.Limits
+pub type Part = brief.Part
+pub type Outline = brief.Outline
+pub type Pitch = scale.Pitch
+pub type Ticks = timing.Ticks
+pub type Beats = timing.Beats
+
+// What you get.
+pub type Melody = melody.Melody
+pub type Note = note.Note
+pub type Ancestry = note.Ancestry
+pub type Recipe = variants.Recipe
+pub type Shape = variants.Shape
+pub type Ornament = ornaments.Ornament
+pub type BriefError = brief.BriefError
+
+// A phrase that's grown from the motif alone.
+pub fn fresh(beats: Beats, ending: Pitch) -> Part { :grown(Outline { beats, ending }) }
+
+// A phrase that's identical to an earlier one.
+pub fn repeat(source: Size) -> Part { :repeat(source) }

@@ -1,0 +1,43 @@
+import motifs { Brief, Limits, Melody, Tone, fresh, repeat }
+import ./oracle { expect_lawful }
+import ./samples { Draft, song, with_plan }
+
+test "a song keeps every rule, whatever the seed" (seed: Int) {
+  expect_lawful(Melody.grow(song(), seed))
+}
+
+test "any melody that grows keeps every rule" (draft: Draft, seed: Int) {
+  melody = Melody.grow(draft.brief(), seed) catch :nothing_fits(_) { return }
+  expect_lawful(melody)
+}
+
+test "a melody opens with the motif as it was given" (seed: Int) {
+  opening = Melody.grow(song(), seed).notes()
+  expect opening[..5].map(note => Tone { pitch: note.pitch, ticks: note.ticks }) == song().motif
+}
+
+test "the seed decides the melody" {
+  expect Melody.grow(song(), 1) == Melody.grow(song(), 1)
+  expect Melody.grow(song(), 1) != Melody.grow(song(), 2)
+}
+
+test "an empty plan gives no notes" { expect Melody.grow(with_plan([]), 1).notes().is_empty() }
+
+test "a phrase that's shorter than any note of the motif is one note, cut to fit" {
+  brief = Brief { ..with_plan([fresh(1, 64)]), motif: [Tone { pitch: 60, ticks: 5000 }] }
+  expect Melody.grow(brief, 1).notes().map(note => (Int(note.pitch), note.ticks)) == [(64, 480)]
+}
+
+test "a motif that's out of range is shifted into it" {
+  brief = Brief { ..with_plan([fresh(8, 36)]), limits: Limits { low: 28, high: 48, max_leap: 5 } }
+  expect_lawful(Melody.grow(brief, 1))
+}
+
+test "a phrase that repeats at once joins onto itself" {
+  expect_lawful(Melody.grow(with_plan([fresh(8, 79), repeat(0)]), each(0..10)))
+}
+
+test "a brief that can't be met names the phrase" {
+  expect Melody.grow(with_plan([fresh(8, 55), fresh(1, 79)]), 1) fails :nothing_fits(1)
+  expect Melody.grow(with_plan([repeat(0)]), 1) fails :source_not_earlier(0)
+}

@@ -1,0 +1,79 @@
+// Judges a melody by the words of SPEC.md, without the package's own helpers.
+
+import motifs { Brief, Melody, Note, Outline }
+
+fn outline_of(brief: Brief, phrase: Int) -> Outline {
+  match brief.plan[phrase] {
+    :grown(outline) => outline
+    :repeat(source) => outline_of(brief, source)
+  }
+}
+
+pub fn expect_lawful(melody: Melody) {
+  brief = melody.brief
+  notes = melody.notes()
+  var at = 0, time = 0, phrase_end = 0
+  for phrase, part in brief.plan {
+    outline = outline_of(brief, phrase)
+    phrase_start = phrase_end
+    phrase_end += outline.beats * 480
+    var heard = List<Note>()
+    while time < phrase_end {
+      expect notes[at].start == time and notes[at].ticks > 0
+      heard.push(Note { ..notes[at], start: time - phrase_start })
+      time += notes[at].ticks
+      at += 1
+    }
+
+    expect time == phrase_end and notes[at - 1].pitch == outline.ending
+    expect heard == melody.phrases[phrase]
+    if part is :repeat(source) { expect heard == melody.phrases[source] }
+  }
+
+  expect at == notes.size
+  for i, note in notes {
+    expect brief.limits.low <= note.pitch <= brief.limits.high
+    if i > 0 {
+      expect (note.pitch - notes[i - 1].pitch).abs() <= brief.limits.max_leap
+    }
+  }
+
+  expect_true_ancestry(melody)
+}
+
+// Follows each note's ancestry from the motif, which also shows that the note is in the scale.
+fn expect_true_ancestry(melody: Melody) {
+  motif = melody.brief.motif
+  ladder = List.filled_by(128, pitch => pitch).filter(pitch => melody.brief.scale.has(pitch))
+  rungs = motif.map(tone => ladder.count(pitch => pitch < tone.pitch))
+  for phrase, notes in melody.phrases {
+    for note in notes {
+      ancestry = note.ancestry
+      shape = ancestry.recipe.shape
+      rise = (rungs[ancestry.motif_note] - rungs[0]) * if shape.is_flipped { -1 } else { 1 }
+      expect note.pitch == ladder[rungs[0] + rise + ancestry.recipe.shift + ancestry.detour]
+      expect melody.brief.plan[ancestry.grown_in] is :grown(_)
+      expect melody.phrases[ancestry.grown_in] == notes
+      if melody.brief.plan[phrase] is :grown(_) { expect ancestry.grown_in == phrase }
+    }
+
+    for figure in notes.chunks_by(note => note.ancestry.figure_start) {
+      expect_motifs_rhythm(melody.brief, figure)
+    }
+  }
+}
+
+// Each of the motif's notes that a figure keeps starts just when the motif's rhythm says.
+fn expect_motifs_rhythm(brief: Brief, figure: [Note]) {
+  ancestry = figure[0].ancestry
+  var time = ancestry.figure_start * 480, count = 0
+  for motif_note in ancestry.recipe.shape.first..=ancestry.recipe.shape.last {
+    offspring = figure.filter(note => note.ancestry.motif_note == motif_note)
+    expect offspring[0].start == time and offspring[0].ancestry.detour == 0
+    expect offspring.size == 1 or ancestry.recipe.ornament is not :plain
+    time += brief.motif[motif_note].ticks
+    count += offspring.size
+  }
+
+  expect count == figure.size and figure.all(note => note.ancestry.recipe == ancestry.recipe)
+}

@@ -1,0 +1,70 @@
+// Briefs for the tests to grow.
+
+import motifs { Brief, Limits, Part, Pitch, Scale, Tone, fresh, repeat }
+
+// C, D, E, G and E, over four beats in C major.
+pub fn with_plan(plan: [Part]) -> Brief {
+  motif = [(60, 240), (62, 240), (64, 480), (67, 480), (64, 480)]
+  Brief {
+    motif: motif.map(((pitch, ticks)) => Tone { pitch, ticks }),
+    scale: Scale.major(60),
+    limits: Limits { low: 55, high: 79, max_leap: 7 },
+    plan,
+  }
+}
+
+pub fn song() -> Brief {
+  with_plan([fresh(8, 67), repeat(0), fresh(16, 62), fresh(8, 60)])
+}
+
+// The makings of a brief that passes its check, though its limits may be impossible to meet.
+type Small = Int where 0 <= it <= 7
+type Length = sixteenth | triplet | eighth | dotted | quarter | half | unquantized
+type Kind = fresh | repeat
+data PartDraft { kind: Kind, beats: Small, ending: Small, source: Small }
+
+pub type Draft {
+  first_tone: (Small, Length),
+  tones: List<(Small, Length)> where it.size <= 5,
+  is_pentatonic: Bool,
+  room: Small,
+  tightness: Small,
+  parts: List<PartDraft> where it.size <= 7,
+}
+
+table ticks_of(length: Length) -> Int {
+  :sixteenth   => 120
+  :triplet     => 160
+  :eighth      => 240
+  :dotted      => 720
+  :quarter     => 480
+  :half        => 960
+  :unquantized => 313
+}
+
+pub fn Draft.brief(self) -> Brief {
+  pitches: [Pitch; 8] = if @is_pentatonic {
+    [62, 64, 66, 69, 71, 74, 76, 78]
+  } else {
+    [57, 59, 60, 62, 64, 65, 67, 69]
+  }
+
+  var plan: List<Part> = [fresh(8, pitches[2])]
+  for part in @parts {
+    source = part.source % plan.size
+    plan.push(match part.kind {
+      :fresh => fresh(2 * part.beats + 1 + part.source % 2, pitches[part.ending])
+      :repeat => repeat(source)
+    })
+  }
+
+  Brief {
+    motif: ([@first_tone].list() + @tones).map(((degree, length)) => Tone {
+      pitch: pitches[degree],
+      ticks: ticks_of(length),
+    }),
+    scale: if @is_pentatonic { Scale.pentatonic(62) } else { Scale.minor(57) },
+    limits: Limits { low: pitches[0] - @room, high: pitches[7] + @room, max_leap: 9 - @tightness },
+    plan,
+  }
+}
