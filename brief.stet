@@ -1,21 +1,30 @@
 // What the user asks for, and where each phrase of it falls.
 
 import ./beats { Beats }
+import ./curve { Level }
 import ./scale { Pitch, Scale }
 import ./variants { Limits, Tone }
 
-pub data Outline { beats: Beats, ending: Pitch }
+// A phrase to grow. If it quotes another, it starts out as that one did, and then goes its own way.
+pub data Outline { beats: Beats, ending: Pitch, quotes: Size? = none }
 
 // One phrase of a plan. Phrases are numbered from 0, and may refer only to earlier ones.
 pub type Part = grown(Outline) | repeat(Size)
 
-pub data Brief { motif: List<Tone>, scale: Scale, limits: Limits, plan: List<Part> }
+pub data Brief {
+  motif: List<Tone>,
+  scale: Scale,
+  limits: Limits,
+  plan: List<Part>,
+  intensity: List<Level> = [40],  // Spread evenly from the melody's first beat to its last.
+}
 
 // Why a brief can't be turned into a melody. Each number is that of the note or phrase at fault.
 pub type BriefError =
   | empty_motif
   | motif_note_not_in_scale(Size)
   | empty_range
+  | empty_curve
   | ending_not_in_scale(Size)
   | ending_out_of_range(Size)
   | source_not_earlier(Size)
@@ -27,6 +36,7 @@ BriefError is Shown {
       :empty_motif => "the motif has no notes"
       :motif_note_not_in_scale(note) => "note {note} of the motif isn't in the scale"
       :empty_range => "the lowest pitch allowed is above the highest"
+      :empty_curve => "the intensity curve has no points"
       :ending_not_in_scale(phrase) => "phrase {phrase} ends on a note that isn't in the scale"
       :ending_out_of_range(phrase) => "phrase {phrase} ends outside the allowed range"
       :source_not_earlier(phrase) => "phrase {phrase} refers to one that doesn't come before it"
@@ -39,7 +49,7 @@ BriefError is Shown {
 // The phrase that this one is made from, if any.
 pub fn Part.source(self) -> Size? {
   match self {
-    :grown(_) => none
+    :grown(outline) => outline.quotes
     :repeat(source) => source
   }
 }
@@ -52,6 +62,7 @@ pub fn Brief.check(self) fails BriefError {
   }
 
   if @limits.low > @limits.high { fail :empty_range }
+  if @intensity.is_empty() { fail :empty_curve }
   for phrase, part in @plan {
     if part.source() is some(source) and source >= phrase { fail :source_not_earlier(phrase) }
     :grown(outline) = part else continue

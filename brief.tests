@@ -22,6 +22,7 @@ test "each mistake in a brief is named" {
     == "note 0 of the motif isn't in the scale"
   expect problem_with(Brief { ..brief, limits: Limits { ..brief.limits, low: 73 } })
     == "the lowest pitch allowed is above the highest"
+  expect problem_with(Brief { ..brief, intensity: [] }) == "the intensity curve has no points"
   expect problem_with(Brief { ..brief, plan: [phrase(4, 60), phrase(4, 61)] })
     == "phrase 1 ends on a note that isn't in the scale"
   expect problem_with(Brief { ..brief, plan: [phrase(4, each(59, 74))] })

@@ -2,39 +2,72 @@
 
 import ./beats { beat }
 import ./brief { Brief, BriefError, Slot }
+import ./curve { Level }
 import ./note { Ancestry, Note }
 import ./search { Figure, Goal }
-import ./taste { Taste }
+import ./taste { Quoted, Setting, Taste }
 import ./variants { Material }
 
-pub type Grower { material: Material, slots: List<Slot>, seed: Int }
+pub type Grower {
+  material: Material,
+  slots: List<Slot>,
+  intensity: List<Level>,
+  home: Int,
+  seed: Int,
+}
 
 // The brief has to have passed its check.
 pub fn Grower.new(wanted: Brief, seed: Int) -> Grower {
   material = Material.new(wanted.motif, wanted.scale, wanted.limits)
-  Grower { material, slots: brief.lay_out(wanted.plan), seed }
+  slots = brief.lay_out(wanted.plan)
+  Grower { material, slots, intensity: wanted.intensity, home: home_pitch(slots), seed }
+}
+
+// The melody keeps coming back to its endings, so their mean says where in the range it lives.
+fn home_pitch(slots: [Slot]) -> Int {
+  if slots.is_empty() { 0 } else { slots.sum(slot => Int(slot.ending)) / slots.size }
 }
 
 // Returns the notes of a phrase that isn't a repeat, timed from its own start.
-pub fn Grower.grow(self, phrase: Size) -> List<Note> fails BriefError {
+pub fn Grower.grow(self, phrase: Size, quoted: Quoted?) -> List<Note> fails BriefError {
   slot = @slots[phrase]
   goal = Goal { beats: slot.beats, ending: slot.ending, follows: slot.follows }
-  preferences = Taste.new(@material, phrase, slot.beats, @seed)
+  levels = @levels_in(slot)
+  setting = Setting { phrase, levels, home: @home, quoted }
+  preferences = Taste.new(@material, setting, @seed)
   figures = search.cheapest(@material, goal, preferences) else fail :nothing_fits(phrase)
-  figures.flat_map(figure => notes_of(figure, phrase))
+  figures.flat_map(figure => notes_of(figure, setting))
 }
 
-fn notes_of(figure: Figure, phrase: Size) -> List<Note> {
+// Returns the intensity on each of a phrase's beats.
+fn Grower.levels_in(self, slot: Slot) -> List<Level> {
+  last = @slots[@slots.size - 1]
+  List.filled_by(
+    slot.beats,
+    i => curve.level_at(@intensity, slot.start + i, last.start + last.beats),
+  )
+}
+
+fn notes_of(figure: Figure, setting: Setting) -> List<Note> {
   var notes = figure.variant.notes.map(each => Note {
     start: figure.start * beat + each.start,
     ticks: each.ticks,
     pitch: each.pitch,
+    velocity: curve.velocity(
+      setting.levels[figure.start + each.start / beat],
+      is_accented: each.start == 0,
+    ),
     ancestry: Ancestry {
       motif_note: each.motif_note,
       recipe: figure.variant.recipe,
       detour: each.detour,
-      grown_in: phrase,
+      grown_in: setting.phrase,
       figure_start: figure.start,
+      quoted_from: if setting.quoted is some(quoted) and quoted.has_shape_of(figure) {
+        quoted.phrase
+      } else {
+        none
+      },
     },
   })
 

@@ -1,7 +1,8 @@
 // A finished melody.
 
-import ./brief { Brief, BriefError }
+import ./brief { Brief, BriefError, Outline }
 import ./grower { Grower }
+import ./taste { Quoted }
 import ./note { Note }
 
 // `phrases` has the notes of each phrase in the plan, timed from that phrase's own start.
@@ -17,7 +18,7 @@ pub fn Melody.grow(take brief: Brief, seed: Int) -> Melody fails BriefError {
   var phrases = List<List<Note>>()
   for phrase, part in brief.plan {
     notes = match part {
-      :grown(_) => growing.grow(phrase)
+      :grown(outline) => growing.grow(phrase, quoted_by(outline, phrases))
       :repeat(source) => copy phrases[source]
     }
 
@@ -25,6 +26,11 @@ pub fn Melody.grow(take brief: Brief, seed: Int) -> Melody fails BriefError {
   }
 
   Melody { brief, phrases }
+}
+
+fn quoted_by(outline: Outline, phrases: [List<Note>]) -> Quoted? {
+  source = try outline.quotes
+  Quoted { phrase: source, recipes: note.recipes_by_beat(phrases[source]) }
 }
 
 // Returns all of the notes in order, timed from the start of the melody.

@@ -4,6 +4,7 @@ pub module
 
 import ./beats as timing
 import ./brief
+import ./curve
 import ./melody
 import ./note
 import ./ornaments
@@ -21,6 +22,7 @@ pub type Limits = variants.Limits
 pub type Part = brief.Part
 pub type Outline = brief.Outline
 pub type Pitch = scale.Pitch
+pub type Level = curve.Level
 pub type Ticks = timing.Ticks
 pub type Beats = timing.Beats
 
@@ -35,6 +37,11 @@ pub type BriefError = brief.BriefError
 
 // A phrase that's grown from the motif alone.
 pub fn fresh(beats: Beats, ending: Pitch) -> Part { :grown(Outline { beats, ending }) }
+
+// A phrase that starts out as an earlier one did, and then finds its own way to its ending.
+pub fn quote(source: Size, beats: Beats, ending: Pitch) -> Part {
+  :grown(Outline { beats, ending, quotes: source })
+}
 
 // A phrase that's identical to an earlier one.
 pub fn repeat(source: Size) -> Part { :repeat(source) }

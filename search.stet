@@ -15,6 +15,7 @@ pub data Goal { beats: Beats, ending: Pitch, follows: List<Pitch> = [] }
 // the closing figure perhaps cut, so that it lasts for just these beats.
 pub data Figure { variant: read Variant, start: Int, beats: Int }
 
+pub fn Figure.middle(self) -> Int { @start + @beats / 2 }
 pub fn Figure.end(self) -> Int { @start + @beats }
 pub fn Figure.last_note_ticks(self) -> Int { @beats * beat - @variant.last_note().start }
 

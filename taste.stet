@@ -4,33 +4,66 @@
 // throughout a figure is counted for each beat, or a few long figures would always win.
 
 import random
-import ./beats { Beats, beat }
+import ./beats { beat }
+import ./curve { Level }
+import ./ornaments { Ornament }
 import ./search { Costs, Figure }
-import ./variants { Material, Shape, Variant }
+import ./variants { Limits, Material, Recipe, Shape, Variant }
 
 // More than all of a phrase's other costs together, so it's paid only when there's no other way.
 const last_resort = 1 << 48
 
-// The preferences for one phrase. Its moods last throughout it, which holds it together, and its
-// whims change with every beat, which keeps it moving.
-pub data Taste {
-  material: read Material,
-  beats: Beats,
-  is_first: Bool,
-  mood_seed: u64,
-  whim_seeds: List<u64>,
+// An earlier phrase to quote, with the recipe of each of its figures by the beat that it starts on.
+pub data Quoted { phrase: Size, recipes: Map<Int, Recipe> }
+
+pub fn Quoted.has_shape_of(self, figure: Figure) -> Bool {
+  @recipes.get(figure.start)?.shape == figure.variant.recipe.shape
 }
 
-pub fn Taste.new(material: Material, phrase: Size, beats: Beats, seed: Int) -> Taste {
-  var rng = random.stream(seed, phrase)
+// What's known of a phrase before it's grown. `levels` has the intensity on each of its beats, and
+// `home` is the pitch that the melody lives around.
+pub data Setting { phrase: Size, levels: [Level], home: Int, quoted: Quoted? }
+
+// The preferences for one phrase. Its moods last throughout it, which holds it together, and its
+// whims change with every beat, which keeps it moving.
+pub type Taste {
+  material: read Material,
+  setting: Setting,
+  beats: Size,
+  mood_seed: u64,
+  whim_seeds: List<u64>,
+  aims: List<Int>,  // The pitch that each beat should be near.
+}
+
+pub fn Taste.new(material: Material, setting: Setting, seed: Int) -> Taste {
+  var rng = random.stream(seed, setting.phrase)
+  beats = setting.levels.size
   mood_seed = rng.next()
   whim_seeds = List.filled_by(beats, _ => rng.next())
-  Taste { material, beats, is_first: phrase == 0, mood_seed, whim_seeds }
+  aims = aims_for(setting, material.limits, rng.below(beats))
+  Taste { material, setting, beats, mood_seed, whim_seeds, aims }
+}
+
+// The tune climbs with the intensity, and arches over one beat of each phrase. It uses only the
+// part of the range that's near home, so that a generous range doesn't make it swoop.
+fn aims_for(setting: Setting, limits: Limits, peak: Int) -> List<Int> {
+  low = max(Int(limits.low), setting.home - 7)
+  high = min(Int(limits.high), setting.home + 17)
+  List.filled_by(setting.levels.size, i => {
+    arch = 25 - 35 * (i - peak).abs() / setting.levels.size
+    percent = 10 + setting.levels[i] * 7 / 10 + arch
+    low + (high - low) * percent / 100
+  })
 }
 
 pub Taste is Costs {
   fn of_figure(self, figure: Figure) -> Int {
-    figure.beats * @of_shape(figure) + @of_opening(figure) + @of_meter(figure) + @of_close(figure)
+    figure.beats * (
+      @of_shape(figure) + @of_ornament(figure) + @of_register(figure) + @of_straying(figure)
+    )
+      + @of_opening(figure)
+      + @of_meter(figure)
+      + @of_close(figure)
   }
 
   // A step is the smoothest join, and the same shape a little higher or lower makes a sequence.
@@ -47,10 +80,29 @@ table of_interval(semitones: Int) -> Int {
   else   => 4 * semitones.abs()
 }
 
+// Fragments press forward, so they suit high intensity and the second half of a phrase.
 fn Taste.of_shape(self, figure: Figure) -> Int {
   shape = figure.variant.recipe.shape
   fancy = dislike(@mood_seed, shape, 12) + dislike(@whim_seeds[figure.start], shape, 16)
-  fancy + if @is_fragment(figure) { 10 } else { 0 }
+  if not @is_fragment(figure) { return fancy }
+
+  fancy + 20 - @level(figure) / 6 - if 2 * figure.start >= @beats { 6 } else { 0 }
+}
+
+fn Taste.of_ornament(self, figure: Figure) -> Int {
+  (best_level(figure.variant.recipe.ornament) - @level(figure)).abs() / 3
+}
+
+table best_level(ornament: Ornament) -> Level {
+  :plain   => 20
+  :passing => 55
+  :mordent => 65
+  :running => 95
+}
+
+fn Taste.of_register(self, figure: Figure) -> Int {
+  notes = figure.variant.notes
+  3 * (notes.sum(note => Int(note.pitch)) - @aims[figure.middle()] * notes.size).abs() / notes.size
 }
 
 // Returns a number below the limit, which is always the same for one seed and shape.
@@ -65,12 +117,25 @@ fn dislike(seed: u64, shape: Shape, limit: Int) -> Int {
 fn Taste.of_opening(self, figure: Figure) -> Int {
   if figure.start > 0 { return 0 }
 
+  if @setting.quoted is some(quoted) {
+    return if quoted.has_shape_of(figure) { 0 } else { last_resort }
+  }
+
   recipe = figure.variant.recipe
   is_as_given = not (@is_fragment(figure) or recipe.shape.is_flipped)
     and recipe.shift == 0
     and recipe.ornament is :plain
   30 * @material.notes_dropped(figure.variant)
-    + if @is_first and not is_as_given { last_resort } else { 0 }
+    + if @setting.phrase == 0 and not is_as_given { last_resort } else { 0 }
+}
+
+// A quotation follows its source for the first half of the phrase, if it can at the same pitch.
+fn Taste.of_straying(self, figure: Figure) -> Int {
+  quoted = @setting.quoted else return 0
+  if 2 * figure.start >= @beats { return 0 }
+
+  if not quoted.has_shape_of(figure) { return 80 }
+  if quoted.recipes[figure.start].shift == figure.variant.recipe.shift { 0 } else { 12 }
 }
 
 // A figure shouldn't straddle a bar line, or have its rhythm changed to reach the next beat.
@@ -92,4 +157,5 @@ fn Taste.of_close(self, figure: Figure) -> Int {
   (80 * max(shortest - held, 0) + 50 * max(held - longest, 0)) / beat
 }
 
+fn Taste.level(self, figure: Figure) -> Level { @setting.levels[figure.middle()] }
 fn Taste.is_fragment(self, figure: Figure) -> Bool { @material.notes_dropped(figure.variant) > 0 }

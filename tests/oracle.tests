@@ -33,6 +33,7 @@ pub fn expect_lawful(melody: Melody) {
   expect at == notes.size
   for i, note in notes {
     expect brief.limits.low <= note.pitch <= brief.limits.high
+    expect 1 <= note.velocity <= 127
     if i > 0 {
       expect (note.pitch - notes[i - 1].pitch).abs() <= brief.limits.max_leap
     }

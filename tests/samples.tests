@@ -1,6 +1,6 @@
 // Briefs for the tests to grow.
 
-import motifs { Brief, Limits, Part, Pitch, Scale, Tone, fresh, repeat }
+import motifs { Brief, Level, Limits, Part, Pitch, Scale, Tone, fresh, quote, repeat }
 
 // C, D, E, G and E, over four beats in C major.
 pub fn with_plan(plan: [Part]) -> Brief {
@@ -14,13 +14,13 @@ pub fn with_plan(plan: [Part]) -> Brief {
 }
 
 pub fn song() -> Brief {
-  with_plan([fresh(8, 67), repeat(0), fresh(16, 62), fresh(8, 60)])
+  with_plan([fresh(8, 67), repeat(0), fresh(16, 62), quote(0, 8, 60)])
 }
 
 // The makings of a brief that passes its check, though its limits may be impossible to meet.
 type Small = Int where 0 <= it <= 7
 type Length = sixteenth | triplet | eighth | dotted | quarter | half | unquantized
-type Kind = fresh | repeat
+type Kind = fresh | quote | repeat
 data PartDraft { kind: Kind, beats: Small, ending: Small, source: Small }
 
 pub type Draft {
@@ -29,6 +29,7 @@ pub type Draft {
   is_pentatonic: Bool,
   room: Small,
   tightness: Small,
+  intensity: List<Level> where it.size >= 1,
   parts: List<PartDraft> where it.size <= 7,
 }
 
@@ -52,8 +53,10 @@ pub fn Draft.brief(self) -> Brief {
   var plan: List<Part> = [fresh(8, pitches[2])]
   for part in @parts {
     source = part.source % plan.size
+    beats = 2 * part.beats + 1 + part.source % 2
     plan.push(match part.kind {
-      :fresh => fresh(2 * part.beats + 1 + part.source % 2, pitches[part.ending])
+      :fresh => fresh(beats, pitches[part.ending])
+      :quote => quote(source, beats, pitches[part.ending])
       :repeat => repeat(source)
     })
   }
@@ -66,5 +69,6 @@ pub fn Draft.brief(self) -> Brief {
     scale: if @is_pentatonic { Scale.pentatonic(62) } else { Scale.minor(57) },
     limits: Limits { low: pitches[0] - @room, high: pitches[7] + @room, max_leap: 9 - @tightness },
     plan,
+    intensity: @intensity,
   }
 }

@@ -1,0 +1,29 @@
+import motifs { Brief, Level, Melody, Note, fresh, repeat }
+import ./samples { with_plan }
+
+fn mean_pitch(notes: [Note]) -> Int {
+  notes.sum(note => note.pitch * note.ticks) / notes.sum(note => note.ticks)
+}
+
+test "the climax is higher, busier and louder than the calm on either side" {
+  plan = [fresh(16, 64), fresh(16, 67), fresh(16, 64)]
+
+  // A point for each beat makes the curve jump, where a ramp would run across the phrases' edges.
+  intensity: List<Level> = List.filled_by(48, i => if 16 <= i < 32 { 100 } else { 0 })
+  melody = Melody.grow(Brief { ..with_plan(plan), intensity }, each(0..20))
+  climax = melody.phrases[1]
+  calm = melody.phrases[each(0, 2)]
+  expect mean_pitch(climax) >= mean_pitch(calm) + 4
+  expect climax.size > calm.size
+  expect climax.all(loud => calm.all(soft => loud.velocity > soft.velocity))
+}
+
+test "a calm melody isn't decorated" {
+  brief = Brief { ..with_plan([fresh(16, 64), fresh(16, 60)]), intensity: [0] }
+  expect Melody.grow(brief, each(0..20)).notes().all(note => note.ancestry.detour == 0)
+}
+
+test "a repeat keeps the intensity of its first hearing" {
+  melody = Melody.grow(Brief { ..with_plan([fresh(8, 60), repeat(0)]), intensity: [0, 100] }, 1)
+  expect melody.phrases[1] == melody.phrases[0]
+}

@@ -1,0 +1,55 @@
+import motifs { Brief, Melody, Note, Shape, fresh, quote, repeat }
+import ./oracle { expect_lawful }
+import ./samples { Draft, with_plan }
+
+fn shapes_before(beat: Int, notes: [Note]) -> List<(Int, Shape)> {
+  var shapes = notes.map(note => (note.ancestry.figure_start, note.ancestry.recipe.shape))
+  shapes.dedup()
+  shapes.filter(shape => shape.0 < beat)
+}
+
+test "a quotation follows its source for half of its length, and ends where it was asked to" {
+  melody = Melody.grow(with_plan([fresh(8, 60), fresh(16, 67), quote(1, 16, 60)]), each(0..20))
+  expect_lawful(melody)
+  expect shapes_before(8, melody.phrases[2]) == shapes_before(8, melody.phrases[1])
+  expect melody.phrases[2][0].ancestry.quoted_from == 1
+}
+
+test "a repeat can be quoted" {
+  melody = Melody.grow(with_plan([fresh(8, 67), repeat(0), quote(1, 12, 60)]), each(0..5))
+  expect melody.phrases[2][0].ancestry.quoted_from == 1
+}
+
+test "a phrase with no room for its source's opening is still grown, and claims no quotation" {
+  melody = Melody.grow(with_plan([fresh(8, 67), quote(0, 1, 64)]), 1)
+  expect_lawful(melody)
+  expect melody.phrases[1].all(note => note.ancestry.quoted_from is none)
+}
+
+test "a phrase can't quote itself or a later one" {
+  plan = [fresh(8, 67), quote(each(1, 2), 8, 60), fresh(8, 60)]
+  expect Melody.grow(with_plan(plan), 1) fails :source_not_earlier(1)
+}
+
+test "a quoted note has a relative in its source" (draft: Draft, seed: Int) {
+  melody = Melody.grow(draft.brief(), seed) catch :nothing_fits(_) { return }
+  for note in melody.notes() {
+    mine = note.ancestry
+    source = mine.quoted_from else continue
+    expect melody.brief.plan[mine.grown_in] is :grown(outline) and outline.quotes == source
+    expect melody.phrases[source].map(each => each.ancestry).any(theirs => {
+      theirs.figure_start == mine.figure_start
+        and theirs.motif_note == mine.motif_note
+        and theirs.recipe.shape == mine.recipe.shape
+    })
+  }
+}
+
+test "whether a brief can be met doesn't depend on the seed" (draft: Draft, seed: Int) {
+  expect grows(draft.brief(), seed) == grows(draft.brief(), 0)
+}
+
+fn grows(brief: Brief, seed: Int) -> Bool {
+  _ = Melody.grow(brief, seed) catch :nothing_fits(_) { return false }
+  true
+}
