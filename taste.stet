@@ -8,7 +8,7 @@ import ./beats { beat }
 import ./curve { Level }
 import ./ornaments { Ornament }
 import ./search { Costs, Figure }
-import ./variants { Limits, Material, Recipe, Shape, Variant }
+import ./variants { Limits, Material, Recipe, Variant }
 
 // More than all of a phrase's other costs together, so it's paid only when there's no other way.
 const last_resort = 1 << 48
@@ -30,6 +30,7 @@ pub type Taste {
   material: read Material,
   setting: Setting,
   beats: Size,
+  opens_flipped: Bool,
   mood_seed: u64,
   whim_seeds: List<u64>,
   aims: List<Int>,  // The pitch that each beat should be near.
@@ -38,10 +39,11 @@ pub type Taste {
 pub fn Taste.new(material: Material, setting: Setting, seed: Int) -> Taste {
   var rng = random.stream(seed, setting.phrase)
   beats = setting.levels.size
+  opens_flipped = setting.phrase > 0 and rng.below(3) > 0
   mood_seed = rng.next()
   whim_seeds = List.filled_by(beats, _ => rng.next())
   aims = aims_for(setting, material.limits, rng.below(beats))
-  Taste { material, setting, beats, mood_seed, whim_seeds, aims }
+  Taste { material, setting, beats, opens_flipped, mood_seed, whim_seeds, aims }
 }
 
 // The tune climbs with the intensity, and arches over one beat of each phrase. It uses only the
@@ -83,14 +85,20 @@ table of_interval(semitones: Int) -> Int {
 // Fragments press forward, so they suit high intensity and the second half of a phrase.
 fn Taste.of_shape(self, figure: Figure) -> Int {
   shape = figure.variant.recipe.shape
-  fancy = dislike(@mood_seed, shape, 12) + dislike(@whim_seeds[figure.start], shape, 16)
+  shape_number = 2 * (shape.first + shape.last) + if shape.is_flipped { 1 } else { 0 }
+  fancy =
+    dislike(@mood_seed, shape_number, 16) + dislike(@whim_seeds[figure.start], shape_number, 28)
   if not @is_fragment(figure) { return fancy }
 
   fancy + 20 - @level(figure) / 6 - if 2 * figure.start >= @beats { 6 } else { 0 }
 }
 
 fn Taste.of_ornament(self, figure: Figure) -> Int {
-  (best_level(figure.variant.recipe.ornament) - @level(figure)).abs() / 3
+  ornament = figure.variant.recipe.ornament
+
+  // Shapes have the numbers from 0 up.
+  whim = dislike(@whim_seeds[figure.start], -1 - Int(ornament), 10)
+  whim + (best_level(ornament) - @level(figure)).abs() / 3
 }
 
 table best_level(ornament: Ornament) -> Level {
@@ -105,15 +113,15 @@ fn Taste.of_register(self, figure: Figure) -> Int {
   3 * (notes.sum(note => Int(note.pitch)) - @aims[figure.middle()] * notes.size).abs() / notes.size
 }
 
-// Returns a number below the limit, which is always the same for one seed and shape.
-fn dislike(seed: u64, shape: Shape, limit: Int) -> Int {
-  var rng =
-    random.stream(seed, 2 * (shape.first + shape.last) + if shape.is_flipped { 1 } else { 0 })
+// Returns a number below the limit, which is always the same for one seed and subject.
+fn dislike(seed: u64, subject: Int, limit: Int) -> Int {
+  var rng = random.stream(seed, subject)
   rng.below(limit)
 }
 
-// A phrase should state the whole idea before breaking it up, and the first, exactly as it was
-// given.
+// The first phrase should open with the motif just as it was given, and a quotation as its source
+// does. Any other should state the whole idea before breaking it up, often upside down for
+// contrast.
 fn Taste.of_opening(self, figure: Figure) -> Int {
   if figure.start > 0 { return 0 }
 
@@ -125,7 +133,8 @@ fn Taste.of_opening(self, figure: Figure) -> Int {
   is_as_given = not (@is_fragment(figure) or recipe.shape.is_flipped)
     and recipe.shift == 0
     and recipe.ornament is :plain
-  30 * @material.notes_dropped(figure.variant)
+  60 * @material.notes_dropped(figure.variant)
+    + (if recipe.shape.is_flipped == @opens_flipped { 0 } else { 100 })
     + if @setting.phrase == 0 and not is_as_given { last_resort } else { 0 }
 }
 
@@ -134,8 +143,12 @@ fn Taste.of_straying(self, figure: Figure) -> Int {
   quoted = @setting.quoted else return 0
   if 2 * figure.start >= @beats { return 0 }
 
-  if not quoted.has_shape_of(figure) { return 80 }
-  if quoted.recipes[figure.start].shift == figure.variant.recipe.shift { 0 } else { 12 }
+  if not quoted.has_shape_of(figure) { return 400 + 80 * figure.beats }
+  if quoted.recipes[figure.start].shift == figure.variant.recipe.shift {
+    0
+  } else {
+    20 * figure.beats
+  }
 }
 
 // A figure shouldn't straddle a bar line, or have its rhythm changed to reach the next beat.
@@ -143,7 +156,7 @@ fn Taste.of_meter(self, figure: Figure) -> Int {
   into_bar = figure.start % @material.bar
   straddles = into_bar > 0 and into_bar + figure.beats > @material.bar
   is_padded = figure.end() < @beats and figure.last_note_ticks() != figure.variant.last_note().ticks
-  (if straddles { 30 } else { 0 }) + if is_padded { 15 } else { 0 }
+  (if straddles { 50 } else { 0 }) + if is_padded { 15 } else { 0 }
 }
 
 // The last note should be long enough to sound like an ending, and not so long that the tune

@@ -41,3 +41,15 @@ test "a brief that can't be met names the phrase" {
   expect Melody.grow(with_plan([fresh(8, 55), fresh(1, 79)]), 1) fails :nothing_fits(1)
   expect Melody.grow(with_plan([repeat(0)]), 1) fails :source_not_earlier(0)
 }
+
+test "different seeds give different phrases, and not just a few" {
+  brief = with_plan([fresh(16, 62), fresh(16, 60)])
+  var tunes = [Set<List<Int>>(), Set<List<Int>>()]
+  for seed in 0..40 {
+    for phrase, notes in Melody.grow(brief, seed).phrases {
+      tunes[phrase].add(notes.map(note => Int(note.pitch)))
+    }
+  }
+
+  expect tunes[0].size >= 30 and tunes[1].size >= 30
+}
