@@ -1,7 +1,7 @@
 // Grows the notes of one phrase at a time.
 
 import ./beats { beat }
-import ./brief { Brief, BriefError, Slot }
+import ./brief { Brief, Slot }
 import ./curve { Level }
 import ./note { Ancestry, Note }
 import ./search { Figure, Goal }
@@ -28,14 +28,14 @@ fn home_pitch(slots: [Slot]) -> Int {
   if slots.is_empty() { 0 } else { slots.sum(slot => Int(slot.ending)) / slots.size }
 }
 
-// Returns the notes of a phrase that isn't a repeat, timed from its own start.
-pub fn Grower.grow(self, phrase: Size, quoted: Quoted?) -> List<Note> fails BriefError {
+// Returns the notes of a phrase that isn't a repeat, timed from its own start, or none if nothing
+// fits. They never sound the same as `unlike`.
+pub fn Grower.grow(self, phrase: Size, quoted: Quoted?, unlike: [Note] = []) -> List<Note>? {
   slot = @slots[phrase]
-  goal = Goal { beats: slot.beats, ending: slot.ending, follows: slot.follows }
+  goal = Goal { beats: slot.beats, ending: slot.ending, follows: slot.follows, unlike }
   levels = @levels_in(slot)
-  setting = Setting { phrase, levels, home: @home, quoted }
-  preferences = Taste.new(@material, setting, @seed)
-  figures = search.cheapest(@material, goal, preferences) else fail :nothing_fits(phrase)
+  setting = Setting { phrase, levels, home: @home, quoted, replaces: unlike }
+  figures = try search.cheapest(@material, goal, Taste.new(@material, setting, @seed))
   figures.flat_map(figure => notes_of(figure, setting))
 }
 

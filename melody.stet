@@ -2,6 +2,7 @@
 
 import ./brief { Brief, BriefError, Outline }
 import ./grower { Grower }
+import ./reach
 import ./taste { Quoted }
 import ./note { Note }
 
@@ -9,6 +10,18 @@ import ./note { Note }
 pub type Melody { pub readonly brief: Brief, pub readonly phrases: List<List<Note>> }
 
 Melody is Equal
+
+// Why a melody can't be changed as asked. Each case holds the number that was given.
+pub type EditError = no_such_phrase(Int) | no_alternative(Int)
+
+EditError is Shown {
+  fn text(self) -> Text {
+    match self {
+      :no_such_phrase(phrase) => "there's no phrase {phrase}"
+      :no_alternative(phrase) => "phrase {phrase} is the only one that fits its place"
+    }
+  }
+}
 
 // Grows a melody. The same brief and seed always give the same one.
 pub fn Melody.grow(take brief: Brief, seed: Int) -> Melody fails BriefError {
@@ -18,7 +31,8 @@ pub fn Melody.grow(take brief: Brief, seed: Int) -> Melody fails BriefError {
   var phrases = List<List<Note>>()
   for phrase, part in brief.plan {
     notes = match part {
-      :grown(outline) => growing.grow(phrase, quoted_by(outline, phrases))
+      :grown(outline) =>
+        growing.grow(phrase, quoted_by(outline, phrases)) else fail :nothing_fits(phrase)
       :repeat(source) => copy phrases[source]
     }
 
@@ -26,6 +40,36 @@ pub fn Melody.grow(take brief: Brief, seed: Int) -> Melody fails BriefError {
   }
 
   Melody { brief, phrases }
+}
+
+// Grows a phrase again so that it sounds different, and then everything that repeats or quotes it,
+// directly or through others. For a repeat, it starts from the original. It returns the numbers of
+// the phrases that it grew again.
+pub fn Melody.regrow(edit self, phrase: Int, seed: Int) -> List<Size> fails EditError {
+  if not (0 <= phrase < @phrases.size) { fail :no_such_phrase(phrase) }
+
+  root = reach.original_of(@brief.plan, phrase)
+  is_reached = reach.reached_from(@brief.plan, root)
+  growing = Grower.new(@brief, seed)
+  var phrases = copy @phrases, regrown = List<Size>()
+  for each, part in @brief.plan {
+    if not is_reached[each] { continue }
+    phrases[each] = match part {
+      :grown(outline) if each == root => growing.grow(
+        each,
+        quoted_by(outline, phrases),
+        unlike: @phrases[each],
+      ) else fail :no_alternative(phrase)
+      :grown(outline) => growing.grow(each, quoted_by(outline, phrases))
+        else panic("a phrase that grew once has a way to grow, whatever it quotes")
+      :repeat(source) => copy phrases[source]
+    }
+
+    regrown.push(each)
+  }
+
+  @phrases = phrases
+  regrown
 }
 
 fn quoted_by(outline: Outline, phrases: [List<Note>]) -> Quoted? {

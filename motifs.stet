@@ -34,6 +34,7 @@ pub type Recipe = variants.Recipe
 pub type Shape = variants.Shape
 pub type Ornament = ornaments.Ornament
 pub type BriefError = brief.BriefError
+pub type EditError = melody.EditError
 
 // A phrase that's grown from the motif alone.
 pub fn fresh(beats: Beats, ending: Pitch) -> Part { :grown(Outline { beats, ending }) }

@@ -1,15 +1,18 @@
 // Finds the run of variants that fills one phrase at the least cost.
 //
 // This module decides what's allowed, and its caller decides what's preferred. What may come next
-// depends only on the beat that has been reached and the pitch that was last heard, so keeping the
-// cheapest route to each such pair finds a phrase whenever there is one.
+// depends only on the beat that has been reached, the pitch that was last heard, and whether
+// anything is new yet. So keeping the cheapest route to each such state finds a phrase whenever
+// there is one.
 
 import ./beats { Beats, beat }
+import ./note { Note }
 import ./scale { Pitch }
 import ./variants { Material, Variant }
 
 // `follows` has the pitch that's heard just before the phrase, for each place where it's played.
-pub data Goal { beats: Beats, ending: Pitch, follows: List<Pitch> = [] }
+// If `unlike` has notes, the phrase mustn't sound the same as they do.
+pub data Goal { beats: Beats, ending: Pitch, follows: List<Pitch> = [], unlike: [Note] = [] }
 
 // A variant in its place in a phrase, which always starts on a beat. Its last note is held, or in
 // the closing figure perhaps cut, so that it lasts for just these beats.
@@ -19,6 +22,18 @@ pub fn Figure.middle(self) -> Int { @start + @beats / 2 }
 pub fn Figure.end(self) -> Int { @start + @beats }
 pub fn Figure.last_note_ticks(self) -> Int { @beats * beat - @variant.last_note().start }
 
+// Whether a phrase already has just this figure's pitches and rhythm in this place. Recipes can't
+// tell, since different ones may give the same notes.
+pub fn Figure.is_heard_in(self, phrase: [Note]) -> Bool {
+  from = phrase.partition_point(each => each.start < @start * beat)
+  to = phrase.partition_point(each => each.start < @end() * beat)
+  to - from == @variant.notes.size
+    and phrase[to - 1].end() == @end() * beat
+    and every i, mine in @variant.notes {
+      phrase[from + i].pitch == mine.pitch and phrase[from + i].start == @start * beat + mine.start
+    }
+}
+
 // What a search minimizes: a cost for each figure, and one for each pair of neighbors.
 pub trait Costs {
   of_figure(self, figure: Figure) -> Int
@@ -26,27 +41,29 @@ pub trait Costs {
 }
 
 // The cheapest way found to reach some beat and pitch. It ends with a variant that starts on the
-// beat `start`, after the route whose index at that beat is `previous`.
-data Route { cost: Int, pitch: Pitch, variant: Size, start: Int, previous: Size? }
+// beat `start`, after the route whose index at that beat is `previous`. It's new if it has already
+// departed from the goal's `unlike`.
+data Route { cost: Int, pitch: Pitch, is_new: Bool, variant: Size, start: Int, previous: Size? }
 
 // Returns none if no run of variants meets the goal.
 pub fn cheapest(material: Material, goal: Goal, costs: any Costs) -> List<Figure>? {
   var routes_to = List.filled(goal.beats + 1, List<Route>())
   for start in 0..goal.beats {
-    if start > 0 and routes_to[start].is_empty() { continue }
-
     for index, variant in material.variants {
-      is_inner = can_continue(material, goal, variant, start)
-      is_closing = can_close(material, goal, variant, start)
-      if not (is_inner or is_closing) { continue }
-
-      route = cheapest_into(material, goal, costs, routes_to[start], index, start) else continue
-      if is_inner {
-        offer(edit routes_to, route, Figure { variant, start, beats: variant.beats() }, costs)
+      if can_continue(material, goal, variant, start) {
+        extend(edit routes_to, material, goal, costs, index, Figure {
+          variant,
+          start,
+          beats: variant.beats(),
+        })
       }
 
-      if is_closing {
-        offer(edit routes_to, route, Figure { variant, start, beats: goal.beats - start }, costs)
+      if can_close(material, goal, variant, start) {
+        extend(edit routes_to, material, goal, costs, index, Figure {
+          variant,
+          start,
+          beats: goal.beats - start,
+        })
       }
     }
   }
@@ -69,56 +86,58 @@ fn can_close(material: Material, goal: Goal, variant: Variant, start: Int) -> Bo
     and beats_left - variant.beats() <= max(material.bar, 4)
 }
 
-// Extends the best of the routes that can lead into a variant. The cost leaves out the figure's
-// own.
-fn cheapest_into(
+// Adds a figure to each route that can lead into it. `index` is its variant's place in the
+// material.
+fn extend(
+  edit routes_to: [List<Route>],
   material: Material,
   goal: Goal,
   costs: any Costs,
-  routes: [Route],
   index: Size,
-  start: Int,
-) -> Route? {
-  variant = material.variants[index]
-  opening = Route {
-    cost: 0,
+  figure: Figure,
+) {
+  Figure { variant, start, .. } = figure
+  alone = Route {
+    cost: costs.of_figure(figure),
     pitch: variant.last_note().pitch,
+    is_new: not figure.is_heard_in(goal.unlike),
     variant: index,
     start,
     previous: none,
   }
 
-  if start == 0 {
-    can_open = goal.follows.all(pitch => material.limits.allows_leap(pitch, variant.first_pitch()))
-    return if can_open { opening } else { none }
+  if start == 0
+      and goal.follows.all(pitch => material.limits.allows_leap(pitch, variant.first_pitch())) {
+    offer(edit routes_to[figure.end()], alone)
   }
 
-  var best: Route? = none
-  for previous, route in routes {
+  for previous in 0..routes_to[start].size {
+    route = routes_to[start][previous]
     if not material.limits.allows_leap(route.pitch, variant.first_pitch()) { continue }
-    cost = route.cost + costs.of_join(material.variants[route.variant], variant)
-    if best is some(rival) and rival.cost <= cost { continue }
-    best = Route { ..opening, cost, previous }
+    cost = route.cost + costs.of_join(material.variants[route.variant], variant) + alone.cost
+    offer(edit routes_to[figure.end()], Route {
+      ..alone,
+      cost,
+      is_new: route.is_new or alone.is_new,
+      previous,
+    })
   }
-
-  best
 }
 
-// Keeps a route that ends with this figure, unless a cheaper one reaches the same beat and pitch.
-fn offer(edit routes_to: [List<Route>], route: Route, figure: Figure, costs: any Costs) {
-  offered = Route { ..route, cost: route.cost + costs.of_figure(figure) }
-  edit rivals = routes_to[figure.end()]
-  if rivals.find_where(rival => rival.pitch == offered.pitch) is some(at) {
-    if offered.cost < rivals[at].cost { rivals[at] = offered }
+// Keeps a route unless a cheaper one reaches the same state.
+fn offer(edit rivals: List<Route>, route: Route) {
+  if rivals.find_where(rival => rival.pitch == route.pitch and rival.is_new == route.is_new)
+      is some(at) {
+    if route.cost < rivals[at].cost { rivals[at] = route }
   } else {
-    rivals.push(offered)
+    rivals.push(route)
   }
 }
 
-// Walks back from the last beat, where every route has the same pitch, and so there's at most one.
+// Walks back from the last beat, where every route has the same pitch, and so at most one is new.
 fn figures_of(material: Material, routes_to: [List<Route>]) -> List<Figure>? {
   var figures = List<Figure>(), end = routes_to.size - 1
-  var route = try routes_to[end].first()
+  var route = try routes_to[end].first_where(each => each.is_new)
   loop {
     figures.push(Figure {
       variant: material.variants[route.variant],

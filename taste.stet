@@ -6,6 +6,7 @@
 import random
 import ./beats { beat }
 import ./curve { Level }
+import ./note { Note }
 import ./ornaments { Ornament }
 import ./search { Costs, Figure }
 import ./variants { Limits, Material, Recipe, Variant }
@@ -21,8 +22,9 @@ pub fn Quoted.has_shape_of(self, figure: Figure) -> Bool {
 }
 
 // What's known of a phrase before it's grown. `levels` has the intensity on each of its beats, and
-// `home` is the pitch that the melody lives around.
-pub data Setting { phrase: Size, levels: [Level], home: Int, quoted: Quoted? }
+// `home` is the pitch that the melody lives around. If it's being regrown, `replaces` has its old
+// notes.
+pub data Setting { phrase: Size, levels: [Level], home: Int, quoted: Quoted?, replaces: [Note] }
 
 // The preferences for one phrase. Its moods last throughout it, which holds it together, and its
 // whims change with every beat, which keeps it moving.
@@ -61,7 +63,8 @@ fn aims_for(setting: Setting, limits: Limits, peak: Int) -> List<Int> {
 pub Taste is Costs {
   fn of_figure(self, figure: Figure) -> Int {
     figure.beats * (
-      @of_shape(figure) + @of_ornament(figure) + @of_register(figure) + @of_straying(figure)
+      @of_shape(figure) + @of_ornament(figure) + @of_register(figure) + @of_staleness(figure)
+        + @of_straying(figure)
     )
       + @of_opening(figure)
       + @of_meter(figure)
@@ -149,6 +152,11 @@ fn Taste.of_straying(self, figure: Figure) -> Int {
   } else {
     20 * figure.beats
   }
+}
+
+// A regrown phrase should differ by more than a note or two.
+fn Taste.of_staleness(self, figure: Figure) -> Int {
+  if figure.is_heard_in(@setting.replaces) { 25 } else { 0 }
 }
 
 // A figure shouldn't straddle a bar line, or have its rhythm changed to reach the next beat.
