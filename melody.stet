@@ -7,17 +7,22 @@ import ./taste { Quoted }
 import ./note { Note }
 
 // `phrases` has the notes of each phrase in the plan, timed from that phrase's own start.
-pub type Melody { pub readonly brief: Brief, pub readonly phrases: List<List<Note>> }
+pub type Melody {
+  pub readonly brief: Brief,
+  pub readonly phrases: List<List<Note>>,
+  pub readonly is_locked: List<Bool>,
+}
 
 Melody is Equal
 
 // Why a melody can't be changed as asked. Each case holds the number that was given.
-pub type EditError = no_such_phrase(Int) | no_alternative(Int)
+pub type EditError = no_such_phrase(Int) | locked(Int) | no_alternative(Int)
 
 EditError is Shown {
   fn text(self) -> Text {
     match self {
       :no_such_phrase(phrase) => "there's no phrase {phrase}"
+      :locked(phrase) => "phrase {phrase} is locked, or is identical to one that is"
       :no_alternative(phrase) => "phrase {phrase} is the only one that fits its place"
     }
   }
@@ -39,17 +44,30 @@ pub fn Melody.grow(take brief: Brief, seed: Int) -> Melody fails BriefError {
     phrases.push(notes)
   }
 
-  Melody { brief, phrases }
+  Melody { is_locked: List.filled(phrases.size, false), brief, phrases }
+}
+
+// Keeps a phrase as it is through every regrowth, until it's unlocked.
+pub fn Melody.lock(edit self, phrase: Int) fails EditError { @is_locked[@checked(phrase)] = true }
+
+pub fn Melody.unlock(edit self, phrase: Int) fails EditError {
+  @is_locked[@checked(phrase)] = false
+}
+
+fn Melody.checked(self, phrase: Int) -> Size fails EditError {
+  if not (0 <= phrase < @phrases.size) { fail :no_such_phrase(phrase) }
+  phrase
 }
 
 // Grows a phrase again so that it sounds different, and then everything that repeats or quotes it,
-// directly or through others. For a repeat, it starts from the original. It returns the numbers of
-// the phrases that it grew again.
+// directly or through others, as far as locks allow. For a repeat, it starts from the original. It
+// returns the numbers of the phrases that it grew again.
 pub fn Melody.regrow(edit self, phrase: Int, seed: Int) -> List<Size> fails EditError {
-  if not (0 <= phrase < @phrases.size) { fail :no_such_phrase(phrase) }
+  root = reach.original_of(@brief.plan, @checked(phrase))
+  is_held = reach.held_by(@brief.plan, @is_locked)
+  if is_held[root] { fail :locked(phrase) }
 
-  root = reach.original_of(@brief.plan, phrase)
-  is_reached = reach.reached_from(@brief.plan, root)
+  is_reached = reach.reached_from(@brief.plan, root, is_held)
   growing = Grower.new(@brief, seed)
   var phrases = copy @phrases, regrown = List<Size>()
   for each, part in @brief.plan {

@@ -1,4 +1,5 @@
-// A program that uses the package. It grows a tune, and prints it with each figure's ancestry.
+// A program that uses the package. It grows a tune, and prints it with each figure's ancestry. Then
+// it regrows the opening, while a lock keeps the phrase that quotes it.
 
 import motifs { Brief, Limits, Melody, Scale, Tone, beat, fresh, quote, repeat }
 import ./roll
@@ -31,8 +32,14 @@ fn main() -> u8 {
     return 2
   }
 
-  melody = Melody.grow(tune(), seed)
+  var melody = Melody.grow(tune(), seed)
   for number, notes in melody.phrases { Console.print("Phrase {number}\n{roll.drawn(notes)}") }
+
+  melody.lock(1)
+  for number in melody.regrow(0, seed) {
+    Console.print("Phrase {number}, regrown\n{roll.drawn(melody.phrases[number])}")
+  }
+
   0
 }
 

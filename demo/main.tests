@@ -6,4 +6,5 @@ test "the demo draws the motif, and says where it came from" {
   printed = stdout.out.utf8_lossy()
   expect code == 0 and printed.starts_with("Phrase 0\n")
   expect printed.contains("  C4  O=  .") and printed.contains("  beat 0: notes 0 to 4\n")
+  expect printed.contains("Phrase 0, regrown") and printed.count("regrown") == 1
 }

@@ -1,6 +1,6 @@
 import motifs { Brief, Limits, Melody, Note, Tone, fresh, quote, repeat }
 import ./oracle { expect_lawful }
-import ./samples { with_plan }
+import ./samples { Draft, with_plan }
 
 // Phrases 2 and 3 come from phrase 1, phrases 5 and 6 from 3, and phrase 4 from 0.
 fn family() -> Melody {
@@ -70,4 +70,88 @@ test "a phrase that isn't there is refused" {
   var melody = family()
   phrase = each(-1, 7)
   expect melody.regrow(phrase, 1) fails :no_such_phrase(_)
+  expect melody.lock(phrase) fails :no_such_phrase(_)
+  expect melody.unlock(phrase) fails :no_such_phrase(_)
+}
+
+test "a locked quotation stays, and shelters what's made from it" {
+  var melody = family()
+  melody.lock(3)
+  expect melody.regrow(1, 2) == [1, 2]
+  expect melody.phrases[3..] == family().phrases[3..]
+  expect_lawful(melody)
+}
+
+test "a locked repeat holds its original" {
+  var melody = family()
+  melody.lock(5)
+  expect melody.regrow(3, 2) fails :locked(3)
+  expect melody.regrow(1, 2) == [1, 2]
+}
+
+test "a locked phrase can't be regrown, even through its repeat, until it's unlocked" {
+  var melody = family()
+  melody.lock(1)
+  expect melody.regrow(each(1, 2), 2) fails :locked(_)
+  melody.unlock(1)
+  expect melody == family() and melody.regrow(1, 2) == [1, 2, 3, 5, 6]
+}
+
+// A step's number picks one of the melody's phrases.
+type Step = lock(u8) | unlock(u8) | regrow(u8, Int)
+type Steps = List<Step> where it.size <= 10
+
+test "locks and regrowths do what a plain model says" (draft: Draft, steps: Steps) {
+  var melody = Melody.grow(draft.brief(), 1) catch :nothing_fits(_) { return }
+  var locked = Set<Int>()
+  count = melody.phrases.size
+  for step in steps {
+    before = copy melody
+    var expected = List<Int>()
+    match step {
+      :lock(pick) => {
+        melody.lock(Int(pick) % count)
+        locked.add(Int(pick) % count)
+      }
+      :unlock(pick) => {
+        melody.unlock(Int(pick) % count)
+        _ = locked.swap_remove(Int(pick) % count)
+      }
+      :regrow(pick, seed) => {
+        phrase = Int(pick) % count
+        expected =
+          List.filled_by(count, i => i).filter(i => should_regrow(before.brief, locked, phrase, i))
+        regrown = melody.regrow(phrase, seed) catch problem {
+          expect problem
+            == if expected.is_empty() { :locked(phrase) } else { :no_alternative(phrase) }
+          expect melody == before
+          continue
+        }
+
+        expect regrown.map(i => Int(i)) == expected
+        expect sound_of(melody.phrases[phrase]) != sound_of(before.phrases[phrase])
+      }
+    }
+
+    expect_lawful(melody)
+    for i in 0..count {
+      expect melody.is_locked[i] == locked.has(i)
+      if not expected.has(i) { expect melody.phrases[i] == before.phrases[i] }
+    }
+  }
+}
+
+fn first_hearing(brief: Brief, phrase: Int) -> Int {
+  if brief.plan[phrase] is :repeat(source) { first_hearing(brief, source) } else { phrase }
+}
+
+// Identical phrases change together or not at all. They change if none of them is locked, and one
+// was asked for or they quote a phrase that changes.
+fn should_regrow(brief: Brief, locked: Set<Int>, asked: Int, phrase: Int) -> Bool {
+  original = first_hearing(brief, phrase)
+  if locked.any(other => first_hearing(brief, other) == original) { return false }
+  original == first_hearing(brief, asked)
+    or (brief.plan[original] is :grown(outline)
+      and outline.quotes is some(source)
+      and should_regrow(brief, locked, asked, source))
 }
