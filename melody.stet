@@ -2,9 +2,10 @@
 
 import ./brief { Brief, BriefError, Outline }
 import ./grower { Grower }
-import ./reach
-import ./taste { Quoted }
 import ./note { Note }
+import ./reach
+import ./rules
+import ./taste { Quoted }
 
 // `phrases` has the notes of each phrase in the plan, timed from that phrase's own start.
 pub type Melody {
@@ -12,6 +13,7 @@ pub type Melody {
   pub readonly phrases: List<List<Note>>,
   pub readonly is_locked: List<Bool>,
 }
+  claim @is_locked.size == @phrases.size and rules.are_kept(@brief, @phrases)
 
 Melody is Equal
 
@@ -44,6 +46,7 @@ pub fn Melody.grow(take brief: Brief, seed: Int) -> Melody fails BriefError {
     phrases.push(notes)
   }
 
+  check_rules(brief, phrases)
   Melody { is_locked: List.filled(phrases.size, false), brief, phrases }
 }
 
@@ -86,8 +89,16 @@ pub fn Melody.regrow(edit self, phrase: Int, seed: Int) -> List<Size> fails Edit
     regrown.push(each)
   }
 
+  check_rules(@brief, phrases)
   @phrases = phrases
   regrown
+}
+
+// The search isn't proved, so whatever it proposes is checked before anyone can see it.
+fn check_rules(brief: Brief, phrases: [List<Note>]) {
+  claim rules.are_kept(brief, phrases)
+
+  if not rules.are_kept(brief, phrases) { panic("the search proposed notes that break the brief") }
 }
 
 fn quoted_by(outline: Outline, phrases: [List<Note>]) -> Quoted? {

@@ -1,0 +1,40 @@
+// Judges finished notes against the brief. It calls nothing that the search uses, so that one slip
+// can't be in both.
+
+import ./beats { beat }
+import ./brief { Brief }
+import ./note { Note }
+
+// Whether the phrases fill their beats, reach their endings, and keep to the scale and the limits.
+// A repeat's length and ending follow from its being identical to its source.
+pub fn are_kept(wanted: Brief, phrases: [List<Note>]) -> Bool {
+  phrases.size == wanted.plan.size
+    and phrases.all(notes => notes.size >= 1 and keeps_limits(wanted, notes))
+    and (every i in 1..phrases.size { can_follow(wanted, last_of(phrases[i - 1]), phrases[i][0]) })
+    and every i, part in wanted.plan {
+      match part {
+        :grown(outline) =>
+          fills(phrases[i], outline.beats * beat) and last_of(phrases[i]).pitch == outline.ending
+        :repeat(_) => true
+      }
+    }
+}
+
+fn fills(notes: [Note], ticks: Int) -> Bool {
+  notes[0].start == 0
+    and last_of(notes).end() == ticks
+    and notes.all(each => each.ticks > 0)
+    and every i in 1..notes.size { notes[i].start == notes[i - 1].end() }
+}
+
+fn keeps_limits(wanted: Brief, notes: [Note]) -> Bool {
+  notes.all(
+    each => wanted.limits.low <= each.pitch <= wanted.limits.high and wanted.scale.has(each.pitch)
+  ) and every i in 1..notes.size { can_follow(wanted, notes[i - 1], notes[i]) }
+}
+
+fn can_follow(wanted: Brief, before: Note, after: Note) -> Bool {
+  (after.pitch - before.pitch).abs() <= wanted.limits.max_leap
+}
+
+fn last_of(notes: [Note]) -> Note { notes[notes.size - 1] }
