@@ -54,8 +54,16 @@ pub fn Part.source(self) -> Size? {
   }
 }
 
+pub spec fn refers_backward(plan: [Part]) -> Bool {
+  every phrase, part in plan {
+    if part.source() is some(source) { source < phrase }
+  }
+}
+
 // Finds every mistake that can be seen without a search.
 pub fn Brief.check(self) fails BriefError {
+  claim if succeeds { refers_backward(@plan) }
+
   if @motif.is_empty() { fail :empty_motif }
   if @motif.find_where(tone => not @scale.has(tone.pitch)) is some(note) {
     fail :motif_note_not_in_scale(note)

@@ -1,6 +1,6 @@
 // A finished melody.
 
-import ./brief { Brief, BriefError, Outline }
+import ./brief { Brief, BriefError, Outline, refers_backward }
 import ./grower { Grower }
 import ./note { Note }
 import ./reach
@@ -14,6 +14,10 @@ pub type Melody {
   pub readonly is_locked: List<Bool>,
 }
   claim @is_locked.size == @phrases.size and rules.are_kept(@brief, @phrases)
+  claim refers_backward(@brief.plan)
+  claim every i, part in @brief.plan {
+    if part is :repeat(source) { @phrases[i] == @phrases[source] }
+  }
 
 Melody is Equal
 
@@ -32,6 +36,8 @@ EditError is Shown {
 
 // Grows a melody. The same brief and seed always give the same one.
 pub fn Melody.grow(take brief: Brief, seed: Int) -> Melody fails BriefError {
+  claim if succeeds { identical(result.brief, old brief) }
+
   brief.check()
 
   growing = Grower.new(brief, seed)
@@ -51,9 +57,19 @@ pub fn Melody.grow(take brief: Brief, seed: Int) -> Melody fails BriefError {
 }
 
 // Keeps a phrase as it is through every regrowth, until it's unlocked.
-pub fn Melody.lock(edit self, phrase: Int) fails EditError { @is_locked[@checked(phrase)] = true }
+pub fn Melody.lock(edit self, phrase: Int) fails EditError {
+  claim fails == not (0 <= phrase < @phrases.size)
+  claim every i in 0..@phrases.size { @is_locked[i] == (i == phrase or (old @is_locked)[i]) }
+  claim identical(self, Melody { ..old self, is_locked: @is_locked })
+
+  @is_locked[@checked(phrase)] = true
+}
 
 pub fn Melody.unlock(edit self, phrase: Int) fails EditError {
+  claim fails == not (0 <= phrase < @phrases.size)
+  claim every i in 0..@phrases.size { @is_locked[i] == (i != phrase and (old @is_locked)[i]) }
+  claim identical(self, Melody { ..old self, is_locked: @is_locked })
+
   @is_locked[@checked(phrase)] = false
 }
 
@@ -66,6 +82,18 @@ fn Melody.checked(self, phrase: Int) -> Size fails EditError {
 // directly or through others, as far as locks allow. For a repeat, it starts from the original. It
 // returns the numbers of the phrases that it grew again.
 pub fn Melody.regrow(edit self, phrase: Int, seed: Int) -> List<Size> fails EditError {
+  claim identical(@brief, old @brief) and @is_locked == old @is_locked
+  claim if fails { @phrases == old @phrases }
+  claim every i in 0..@phrases.size {
+    is_related = reach.is_made_from(@brief.plan, i, reach.first_hearing(@brief.plan, phrase))
+    if @is_locked[i] or not is_related { @phrases[i] == (old @phrases)[i] }
+  }
+
+  // A caller that refreshes only the phrases that are listed never plays a stale one.
+  claim if succeeds {
+    every i in 0..@phrases.size { result.has(i) or @phrases[i] == (old @phrases)[i] }
+  }
+
   root = reach.original_of(@brief.plan, @checked(phrase))
   is_held = reach.held_by(@brief.plan, @is_locked)
   if is_held[root] { fail :locked(phrase) }
