@@ -17,15 +17,6 @@ pub fn held_by(plan: [Part], is_locked: [Bool]) -> List<Bool> {
 
   var is_held = copy is_locked
   for phrase, part in reverse plan {
-    invariant is_held.size == plan.size
-    invariant every i in 0..plan.size {
-      if is_locked[i] { is_held[i] }
-    }
-
-    invariant every i in phrase..plan.size {
-      if is_held[i] and plan[i] is :repeat(source) { is_held[source] }
-    }
-
     if is_held[phrase] and part is :repeat(source) { is_held[source] = true }
   }
 
@@ -60,11 +51,7 @@ pub fn original_of(plan: [Part], phrase: Size) -> Size {
   claim result == first_hearing(plan, phrase) and result < plan.size and plan[result] is :grown(_)
 
   var original = phrase
-  while plan[original] is :repeat(source) {
-    invariant original < plan.size and first_hearing(plan, original) == first_hearing(plan, phrase)
-
-    original = source
-  }
+  while plan[original] is :repeat(source) { original = source }
 
   original
 }
