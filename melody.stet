@@ -29,7 +29,7 @@ EditError is Shown {
     match self {
       :no_such_phrase(phrase) => "there's no phrase {phrase}"
       :locked(phrase) => "phrase {phrase} is locked, or is identical to one that is"
-      :no_alternative(phrase) => "phrase {phrase} is the only one that fits its place"
+      :no_alternative(phrase) => "nothing else fits in place of phrase {phrase}"
     }
   }
 }

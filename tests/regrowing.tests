@@ -1,4 +1,4 @@
-import motifs { Brief, Limits, Melody, Note, Tone, fresh, quote, repeat }
+import motifs { Brief, EditError, Limits, Melody, Note, Tone, fresh, quote, repeat }
 import ./oracle { expect_lawful }
 import ./samples { Draft, with_plan }
 
@@ -95,6 +95,12 @@ test "a locked phrase can't be regrown, even through its repeat, until it's unlo
   expect melody.regrow(each(1, 2), 2) fails :locked(_)
   melody.unlock(1)
   expect melody == family() and melody.regrow(1, 2) == [1, 2, 3, 5, 6]
+}
+
+test "a refusal says what's wrong" {
+  expect "{EditError.no_such_phrase(9)}" == "there's no phrase 9"
+  expect "{EditError.locked(1)}" == "phrase 1 is locked, or is identical to one that is"
+  expect "{EditError.no_alternative(2)}" == "nothing else fits in place of phrase 2"
 }
 
 // A step's number picks one of the melody's phrases.
