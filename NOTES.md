@@ -7,6 +7,7 @@
 - **Does a repeat follow the intensity curve?** No. "Identical" is taken to include loudness, so a
   repeat keeps the intensity of its first hearing.
 - **Is a requested ending one pitch, or that note in any octave?** It's taken to be one pitch.
+- **What does regrowing a repeat do?** It regrows the original too, since the two stay identical.
 
 ## Rules that always hold
 1. Every phrase fills its beats exactly, with no gap and no overlap.
@@ -18,3 +19,23 @@
    changes.
 6. Every note comes from my motif, in just the way that its ancestry says.
 7. The same brief and seed give me the same melody.
+
+## Other rules
+- A motif has no rests, and nor does a melody. A motif outside the range is shifted into it.
+- Shifts and flips are by steps of the scale, and a flip is around the motif's first note.
+- Shortening keeps the motif's head or its tail. A single note of a longer motif may only close a
+  phrase.
+- Ornaments add no note shorter than a sixteenth, and leave triplets alone.
+- Every variant starts on a beat, so its last note is held until the next beat.
+- A phrase's last note is cut or held to fit. It's held for at most four more beats, or the motif's
+  length if that's longer. Pitches are never bent to reach an ending.
+- A note or a phrase lasts at most 2^28 - 1 ticks (559,240 beats), the longest wait in a MIDI file.
+- A phrase may repeat or quote only an earlier one. An empty plan gives an empty melody.
+- Whether a brief can be met doesn't depend on the seed.
+- The melody opens with the motif exactly as given, whenever the first phrase has a way to.
+- A quotation opens with the same part of the motif as its source, the same way up, whenever it has
+  a way to, and prefers to follow it for half its length. It may be shifted or decorated anew. If
+  there's no way, it's still grown, and its notes' ancestry claims no quotation that didn't happen.
+- A regrowth stops at a locked phrase, so what's made from that phrase stays too. A locked
+  quotation's `quoted_from` then means its source as it was before the regrowth.
+- Only the phrase that was asked for has to sound different. A quotation may come out as it was.

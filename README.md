@@ -1,3 +1,89 @@
 # motifs
 
-A package that grows a melody from a short motif. SPEC.md describes it.
+A Stet package that grows a melody from a few notes. You bring a motif, a scale, a plan of phrases
+and a curve of intensity. It shifts, flips, shortens and decorates the motif, chooses variants that
+join smoothly and end on the notes that you asked for, and returns timed notes that know where they
+came from. You can then regrow one phrase, along with everything that repeats or quotes it.
+
+## Using it
+Add it with `stet add PATH_TO_THIS_FOLDER music/motifs`. Then:
+
+```stet
+import music/motifs { Brief, Limits, Melody, Scale, Tone, beat, fresh, quote, repeat }
+
+fn main() {
+  brief = Brief {
+    motif: [
+      Tone { pitch: 60, ticks: beat / 2 },
+      Tone { pitch: 62, ticks: beat / 2 },
+      Tone { pitch: 64, ticks: beat },
+      Tone { pitch: 67, ticks: 2 * beat },
+    ],
+    scale: Scale.major(60),
+    limits: Limits { low: 55, high: 79, max_leap: 7 },
+    plan: [
+      fresh(beats: 16, ending: 62),
+      quote(0, beats: 16, ending: 60),
+      fresh(beats: 8, ending: 67),
+      repeat(1),
+    ],
+    intensity: [10, 40, 90, 20],
+  }
+
+  var melody = Melody.grow(brief, seed: 1)
+  melody.lock(2)
+  Console.print("regrew {melody.regrow(0, seed: 2)}")  // regrew [0, 1, 3]
+  for note in melody.notes() {
+    Console.print("{note.start} {note.ticks} {note.pitch} {note.velocity}")
+  }
+}
+```
+
+Pitches are MIDI note numbers, so middle C is 60. Times are in ticks, and a `beat` has 480. Phrases
+and the motif's notes are numbered from 0.
+
+| In a brief | What it is |
+|-|-|
+| `motif` | The notes to grow from, which have to be in the scale. |
+| `scale` | `Scale.major`, `minor` or `pentatonic` on a tonic, or any other, as in `Scale.new(62, [0, 2, 3, 5, 7, 9, 10])`. |
+| `limits` | The lowest and highest pitch, and the most semitones from one note to the next. |
+| `plan` | `fresh` grows a phrase from the motif. `quote` starts out as an earlier phrase did, and finds its own way to its ending. `repeat` is identical to an earlier phrase. |
+| `intensity` | Levels from 0 to 100, spread evenly over the melody. Higher ones make it higher, busier and louder. If it's left out, it's a steady 40. |
+
+| Call | What it does |
+|-|-|
+| `Melody.grow(brief, seed)` | Returns a melody, or fails with a `BriefError` that names the mistake or the phrase that nothing fits. |
+| `melody.notes()` | Returns every note, timed from the start of the melody. |
+| `melody.phrases[i]` | Has one phrase's notes, timed from that phrase's start. |
+| `melody.regrow(i, seed)` | Makes phrase `i` sound different, grows its repeats and quotations again, and returns the numbers of all those phrases. It fails with an `EditError` if the phrase is locked or nothing else fits. |
+| `melody.lock(i)`, `unlock(i)` | Keeps a phrase as it is, or lets it change again. |
+
+A note's `ancestry` gives the motif's note that it comes from, the recipe of its variant (which
+notes were kept, the flip, the ornament and the shift), the phrase that it was grown in, and the
+phrase that it was quoted from, if any. NOTES.md has the finer rules.
+
+demo/main.stet draws a tune as a piano roll, with each variant's recipe. Build it with
+`stet build demo/main.stet -o tmp/demo`, and run `tmp/demo`, or `tmp/demo 7` for another seed.
+
+With a five-note motif and a range of two octaves, a 16-beat phrase takes about a millisecond. Longer
+motifs and wider limits take more: with all 128 pitches and no limit on leaps, it's a third of a
+second.
+
+## How sure it is
+**Proved,** for every call that returns:
+- In `melody.phrases`, a repeat is identical to its source, however often either is regrown.
+- Regrowing leaves a locked phrase as it was. It also leaves every phrase that isn't the one asked
+  for, its original if it's a repeat, or made from those by repeating and quoting.
+- Every phrase that a regrowth changes is in the list that it returns, and if it's refused, nothing
+  changes.
+- Locking or unlocking a phrase changes that lock and nothing else.
+
+**Checked at run time,** each time a melody is grown or regrown: every phrase fills its beats
+exactly and ends on its note, every note is in the scale and the range, and no leap is too large,
+within a phrase or between two. It's proved that no melody skips this check. The search itself isn't
+proved, so a bug in it would be a panic.
+
+**Only tested:** that a phrase is found whenever some run of variants fits, that ancestry is true,
+that `notes()` lays the phrases end to end, that a regrown phrase sounds different and all of its
+unlocked quotations follow, that scales have the right notes, that the curve is followed, and that a
+seed repeats its melody.
