@@ -62,13 +62,10 @@ fn aims_for(setting: Setting, limits: Limits, peak: Int) -> List<Int> {
 
 pub Taste is Costs {
   fn of_figure(self, figure: Figure) -> Int {
-    figure.beats * (
+    each_beat =
       @of_shape(figure) + @of_ornament(figure) + @of_register(figure) + @of_staleness(figure)
-        + @of_straying(figure)
-    )
-      + @of_opening(figure)
-      + @of_meter(figure)
-      + @of_close(figure)
+    once = @of_opening(figure) + @of_straying(figure) + @of_meter(figure) + @of_close(figure)
+    figure.beats * each_beat + once
   }
 
   // A step is the smoothest join, and the same shape a little higher or lower makes a sequence.
