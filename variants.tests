@@ -1,3 +1,7 @@
+import ./brief { Brief }
+import ./tests/model
+import ./tests/samples { Draft, song }
+
 // C, D, F and E, as two eighths, a quarter and a half.
 const motif: List<Tone> = [
   Tone { pitch: 60, ticks: 240 },
@@ -54,4 +58,29 @@ test "the limits apply to the decorated variant" {
   // The run starts by leaping from C to E.
   expect made_by(Recipe { ..passing, ornament: :running }, Limits { ..no_limits, max_leap: 3 })
     .is_empty()
+}
+
+fn expect_models_variants(brief: Brief) {
+  derived = Material.new(brief.motif, brief.scale, brief.limits).variants
+    .map(variant => model.Variant {
+      recipe: variant.recipe,
+      sound: variant.notes.map(note => (Int(note.pitch), note.ticks)),
+    })
+
+  expected = model.variants_of(brief)
+  expect derived.size == expected.size and Set.of(derived) == Set.of(expected)
+}
+
+test "a variant is derived exactly when it keeps within the limits" (draft: Draft) {
+  expect_models_variants(draft.brief())
+}
+
+test "variants reach both ends of MIDI's range, wherever the motif is" {
+  lowest: Pitch = each(0, 60, 120)
+  expect_models_variants(Brief {
+    ..song(),
+    motif: [7, 0, 4].map(above => Tone { pitch: lowest + above, ticks: 480 }),
+    scale: Scale.pentatonic(0),
+    limits: Limits { low: 0, high: 127, max_leap: each(7, 127) },
+  })
 }
