@@ -1,6 +1,6 @@
 // A slow, plain model of what NOTES.md allows, which calls none of the package's own helpers.
 
-import motifs { Brief, Note, Ornament, Recipe, Shape }
+import motifs { Brief, Note, Ornament, Outline, Recipe, Shape }
 
 // Each note's pitch and length.
 pub type Sound = List<(Int, Int)>
@@ -80,4 +80,101 @@ fn shapes_of(motif_size: Int) -> List<Shape> {
 fn keeps_limits(brief: Brief, sound: Sound) -> Bool {
   sound.all(note => brief.limits.low <= note.0 <= brief.limits.high)
     and every i in 1..sound.size { (sound[i].0 - sound[i - 1].0).abs() <= brief.limits.max_leap }
+}
+
+pub fn first_hearing(brief: Brief, phrase: Int) -> Int {
+  if brief.plan[phrase] is :repeat(source) { first_hearing(brief, source) } else { phrase }
+}
+
+pub fn outline_of(brief: Brief, phrase: Int) -> Outline {
+  :grown(outline) = brief.plan[first_hearing(brief, phrase)] else panic("it isn't a repeat")
+  outline
+}
+
+// One way to fill a phrase, with the recipe of the variant that opens it.
+pub data Way { opening: Recipe, sound: Sound }
+
+// Returns the ways to fill a phrase that isn't a repeat. There can be far too many to list, so it
+// keeps two sounds for each opening. That's enough to have one that differs from any given sound.
+pub fn ways_to_fill(brief: Brief, phrase: Int) -> List<Way> {
+  variants = variants_of(brief)
+  outline = outline_of(brief, phrase)
+
+  // For each number of beats that's left, the sounds that can finish the phrase, by first pitch.
+  var finishes = [Map<Int, List<Sound>>()].list()
+  for beats_left in 1..outline.beats {
+    var by_pitch = Map<Int, List<Sound>>()
+    for variant in variants {
+      edit kept = by_pitch.get_or_insert(variant.sound[0].0, [])
+      if kept.size == 2 { continue }
+      for sound in sounds_from(brief, variant, beats_left, outline.ending, finishes) {
+        keep_two(edit kept, sound)
+      }
+    }
+
+    finishes.push(by_pitch)
+  }
+
+  variants.filter(variant => can_open(brief, phrase, variant)).flat_map(variant => {
+    sounds = sounds_from(brief, variant, outline.beats, outline.ending, finishes)
+    sounds.map(sound => Way { opening: variant.recipe, sound })
+  })
+}
+
+// A phrase has to join onto the one before it, wherever it's heard.
+fn can_open(brief: Brief, phrase: Int, variant: Variant) -> Bool {
+  every place in 1..brief.plan.size {
+    first_hearing(brief, place) != phrase
+      or (variant.sound[0].0 - outline_of(brief, place - 1).ending).abs() <= brief.limits.max_leap
+  }
+}
+
+// Returns up to two sounds that start with the variant and finish the phrase.
+fn sounds_from(
+  brief: Brief,
+  variant: Variant,
+  beats_left: Int,
+  ending: Int,
+  finishes: [Map<Int, List<Sound>>],
+) -> List<Sound> {
+  var sounds = List<Sound>()
+  beats = beats_of(variant.sound)
+  last_pitch = variant.sound[variant.sound.size - 1].0
+  if last_pitch == ending
+      and beats_left <= beats + longest_hold(brief)
+      and fitted(variant.sound, beats_left) is some(sound) {
+    sounds.push(sound)
+  }
+
+  if beats >= beats_left or may_only_close(brief, variant.recipe) { return sounds }
+  padded = fitted(variant.sound, beats) else panic("a variant fits its own beats")
+  for first_pitch, rests in finishes[beats_left - beats] {
+    if sounds.size == 2 or (first_pitch - last_pitch).abs() > brief.limits.max_leap { continue }
+    for rest in rests { keep_two(edit sounds, padded + rest) }
+  }
+
+  sounds
+}
+
+// The whole beats that a sound takes up.
+pub fn beats_of(sound: Sound) -> Int { (sound.sum(note => note.1) + 479) / 480 }
+
+// The most beats that a phrase's last note may be held for, beyond those of its variant.
+pub fn longest_hold(brief: Brief) -> Int {
+  max(4, beats_of(brief.motif.map(tone => (Int(tone.pitch), Int(tone.ticks)))))
+}
+
+pub fn may_only_close(brief: Brief, recipe: Recipe) -> Bool {
+  brief.motif.size > 1 and recipe.shape.first == recipe.shape.last
+}
+
+// Cuts or holds the last note to fit. Returns none if nothing would be left of it.
+pub fn fitted(sound: Sound, beats: Int) -> Sound? {
+  others = sound[..sound.size - 1]
+  ticks = beats * 480 - others.sum(note => note.1)
+  if ticks > 0 { others + [(sound[sound.size - 1].0, ticks)] } else { none }
+}
+
+fn keep_two(edit kept: List<Sound>, sound: Sound) {
+  if kept.size < 2 { kept.push_unique(sound) }
 }

@@ -1,13 +1,7 @@
 // Judges a melody by the words of SPEC.md, without the package's own helpers.
 
-import motifs { Brief, Melody, Note, Outline }
-
-fn outline_of(brief: Brief, phrase: Int) -> Outline {
-  match brief.plan[phrase] {
-    :grown(outline) => outline
-    :repeat(source) => outline_of(brief, source)
-  }
-}
+import motifs { Brief, Melody, Note }
+import ./model { outline_of, sound_of }
 
 pub fn expect_lawful(melody: Melody) {
   brief = melody.brief
@@ -40,6 +34,28 @@ pub fn expect_lawful(melody: Melody) {
   }
 
   expect_true_ancestry(melody)
+  expect_made_of_variants(melody)
+}
+
+// Each figure sounds just as its recipe says, apart from the length of its last note.
+fn expect_made_of_variants(melody: Melody) {
+  brief = melody.brief
+  sounds = Map.of(model.variants_of(brief), variant => (variant.recipe, variant.sound))
+  for phrase, notes in melody.phrases {
+    for figure in notes.chunks_by(note => note.ancestry.figure_start) {
+      ancestry = figure[0].ancestry
+      sound = sounds[ancestry.recipe]
+      beats = model.beats_of(sound)
+      if figure.last() == notes.last() {
+        beats_left = outline_of(brief, phrase).beats - ancestry.figure_start
+        expect model.fitted(sound, beats_left) == sound_of(figure)
+        expect beats_left - beats <= model.longest_hold(brief)
+      } else {
+        expect model.fitted(sound, beats) == sound_of(figure)
+        expect not model.may_only_close(brief, ancestry.recipe)
+      }
+    }
+  }
 }
 
 // Follows each note's ancestry from the motif, which also shows that the note is in the scale.

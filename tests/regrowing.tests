@@ -1,4 +1,5 @@
-import motifs { Brief, EditError, Limits, Melody, Note, Tone, fresh, quote, repeat }
+import motifs { Brief, EditError, Limits, Melody, Tone, fresh, quote, repeat }
+import ./model { first_hearing, sound_of }
 import ./oracle { expect_lawful }
 import ./samples { Draft, with_plan }
 
@@ -15,8 +16,6 @@ fn family() -> Melody {
   ]
   Melody.grow(with_plan(plan), 1)
 }
-
-fn sound_of(notes: [Note]) -> List<(Int, Int)> { notes.map(note => (Int(note.pitch), note.ticks)) }
 
 test "regrowing reaches repeats and quotations, and theirs, and nothing else" {
   before = family()
@@ -145,10 +144,6 @@ test "locks and regrowths do what a plain model says" (draft: Draft, steps: Step
       if not expected.has(i) { expect melody.phrases[i] == before.phrases[i] }
     }
   }
-}
-
-fn first_hearing(brief: Brief, phrase: Int) -> Int {
-  if brief.plan[phrase] is :repeat(source) { first_hearing(brief, source) } else { phrase }
 }
 
 // Identical phrases change together or not at all. They change if none of them is locked, and one
