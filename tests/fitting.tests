@@ -3,7 +3,7 @@
 import motifs { Brief, Limits, Melody, Tone, fresh }
 import ./model { ways_to_fill }
 import ./oracle { expect_lawful }
-import ./samples { Draft, with_plan }
+import ./samples { Draft, cramped_briefs, with_plan }
 
 fn expect_grown_if_possible(brief: Brief, seed: Int) {
   for phrase, part in brief.plan {
@@ -18,6 +18,11 @@ fn expect_grown_if_possible(brief: Brief, seed: Int) {
 
 test "a brief is refused just when a phrase has no way to be filled" (draft: Draft, seed: Int) {
   expect_grown_if_possible(draft.brief(), seed)
+}
+
+test "a cramped brief is refused just when a phrase has no way to be filled" {
+  set_time_limit(120s)
+  for seed, brief in cramped_briefs() { expect_grown_if_possible(brief, seed) }
 }
 
 // The motif's leap is too large, so only one of its notes can be used, and it has to be held.

@@ -1,7 +1,7 @@
 import motifs { Brief, EditError, Limits, Melody, Tone, fresh, quote, repeat }
-import ./model { first_hearing, sound_of }
+import ./model { first_hearing, sound_of, ways_to_fill }
 import ./oracle { expect_lawful }
-import ./samples { Draft, with_plan }
+import ./samples { Draft, cramped_briefs, with_plan }
 
 // Phrases 2 and 3 come from phrase 1, phrases 5 and 6 from 3, and phrase 4 from 0.
 fn family() -> Melody {
@@ -63,6 +63,27 @@ test "a phrase with no alternative is refused, and nothing changes" {
   var melody = Melody.grow(brief, 1)
   expect melody.regrow(1, 2) fails :no_alternative(1)
   expect melody == Melody.grow(brief, 1)
+}
+
+test "in a cramped brief, a regrowth is refused just when nothing else fits" {
+  set_time_limit(120s)
+  var refusals = 0, successes = 0
+  for seed, brief in cramped_briefs() {
+    var melody = Melody.grow(brief, seed) catch :nothing_fits(_) { continue }
+    for phrase in [0, 0, 1, 1] {
+      before = copy melody
+      if has_alternative(before, phrase) {
+        _ = melody.regrow(phrase, seed)
+        expect sound_of(melody.phrases[phrase]) != sound_of(before.phrases[phrase])
+        successes += 1
+      } else {
+        expect melody.regrow(phrase, seed) fails :no_alternative(_)
+        refusals += 1
+      }
+    }
+  }
+
+  expect refusals >= 100 and successes >= 100
 }
 
 test "a phrase that isn't there is refused" {
@@ -129,6 +150,7 @@ test "locks and regrowths do what a plain model says" (draft: Draft, steps: Step
         regrown = melody.regrow(phrase, seed) catch problem {
           expect problem
             == if expected.is_empty() { :locked(phrase) } else { :no_alternative(phrase) }
+          expect expected.is_empty() or not has_alternative(before, phrase)
           expect melody == before
           continue
         }
@@ -144,6 +166,11 @@ test "locks and regrowths do what a plain model says" (draft: Draft, steps: Step
       if not expected.has(i) { expect melody.phrases[i] == before.phrases[i] }
     }
   }
+}
+
+fn has_alternative(melody: Melody, phrase: Int) -> Bool {
+  ways = ways_to_fill(melody.brief, first_hearing(melody.brief, phrase))
+  ways.any(way => way.sound != sound_of(melody.phrases[phrase]))
 }
 
 // Identical phrases change together or not at all. They change if none of them is locked, and one
