@@ -29,6 +29,8 @@
 - Every variant starts on a beat, so its last note is held until the next beat.
 - A phrase's last note is cut or held to fit. It's held for at most four more beats, or the motif's
   length if that's longer. Pitches are never bent to reach an ending.
+- A note's velocity follows the curve on the beat where it starts, from 44 at level 0 to 110 at
+  level 100. The first note of each variant gets 8 more.
 - A note or a phrase lasts at most 2^28 - 1 ticks (559,240 beats), the longest wait in a MIDI file.
 - A phrase may repeat or quote only an earlier one. An empty plan gives an empty melody.
 - Whether a brief can be met doesn't depend on the seed.

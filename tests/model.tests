@@ -1,6 +1,6 @@
 // A slow, plain model of what NOTES.md allows, which calls none of the package's own helpers.
 
-import motifs { Brief, Note, Ornament, Outline, Recipe, Shape }
+import motifs { Brief, Level, Note, Ornament, Outline, Recipe, Shape }
 
 // Each note's pitch and length.
 pub type Sound = List<(Int, Int)>
@@ -177,4 +177,20 @@ pub fn fitted(sound: Sound, beats: Int) -> Sound? {
 
 fn keep_two(edit kept: List<Sound>, sound: Sound) {
   if kept.size < 2 { kept.push_unique(sound) }
+}
+
+// The curve's first point is on the melody's first beat, its last is on the last, and straight
+// lines join them.
+pub fn level_on(points: [Level], beat: Int, total_beats: Int) -> Int {
+  if beat == 0 or points.size == 1 { return points[0] }
+
+  // Stretching time by the number of lines puts every point on a whole number.
+  line_length = total_beats - 1
+  var along = beat * (points.size - 1), line = 0
+  while along > line_length {
+    along -= line_length
+    line += 1
+  }
+
+  points[line] + (points[line + 1] - points[line]) * along / line_length
 }

@@ -35,6 +35,23 @@ pub fn expect_lawful(melody: Melody) {
 
   expect_true_ancestry(melody)
   expect_made_of_variants(melody)
+  expect_curves_loudness(melody)
+}
+
+// A note is as loud as the curve on the beat where it's first heard, and a figure's first note is
+// accented.
+fn expect_curves_loudness(melody: Melody) {
+  brief = melody.brief
+  lengths = List.filled_by(brief.plan.size, phrase => Int(outline_of(brief, phrase).beats))
+  total = lengths.sum()
+  for phrase, notes in melody.phrases {
+    first_beat = lengths[..model.first_hearing(brief, phrase)].sum()
+    for note in notes {
+      level = model.level_on(brief.intensity, first_beat + note.start / 480, total)
+      accent = if note.start == note.ancestry.figure_start * 480 { 8 } else { 0 }
+      expect note.velocity == 44 + 2 * level / 3 + accent
+    }
+  }
 }
 
 // Each figure sounds just as its recipe says, apart from the length of its last note.
