@@ -1,5 +1,5 @@
 import motifs { Brief, EditError, Limits, Melody, Tone, fresh, quote, repeat }
-import ./model { first_hearing, sound_of, ways_to_fill }
+import ./model { Sound, first_hearing, sound_of, ways_to_fill }
 import ./oracle { expect_lawful }
 import ./samples { Draft, cramped_briefs, with_plan }
 
@@ -50,6 +50,33 @@ test "a regrown phrase sounds different, even with the same seed again and again
     _ = melody.regrow(phrase, 1)
     expect sound_of(melody.phrases[phrase]) != before
   }
+}
+
+test "the seed decides a regrowth, and different seeds give different phrases and quotations" {
+  before = Melody.grow(with_plan([fresh(16, 62), quote(0, 16, 60)]), 1)
+  var phrases = Set<Sound>(), quotations = Set<Sound>()
+  for seed in 0..40 {
+    var melody = copy before, again = copy before
+    expect melody.regrow(0, seed) == again.regrow(0, seed) and melody == again
+    phrases.add(sound_of(melody.phrases[0]))
+    quotations.add(sound_of(melody.phrases[1]))
+  }
+
+  expect phrases.size >= 30 and quotations.size >= 30
+}
+
+test "a regrowth changes more than a note or two, even with the seed that grew the phrase" {
+  var kept = 0, total = 0
+  for seed in 0..20 {
+    before = Melody.grow(with_plan([fresh(4, 64), fresh(32, 60)]), seed)
+    var melody = copy before
+    _ = melody.regrow(1, seed)
+    heard = before.phrases[1].map(note => (note.start, note.ticks, note.pitch))
+    kept += melody.phrases[1].count(note => heard.has((note.start, note.ticks, note.pitch)))
+    total += melody.phrases[1].size
+  }
+
+  expect 4 * kept < total
 }
 
 // A motif of one pitch sounds the same flipped, so there are other recipes, but no other phrase.
