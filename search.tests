@@ -64,3 +64,43 @@ test "a phrase is found exactly when trying every run finds one" {
     }
   }
 }
+
+// Tries every run of variants, as `can_be_filled` does, and returns the least that Smooth makes one
+// cost. `heard` is none at the start of the phrase.
+fn least_cost(material: Material, heard: Int?, ticks_left: Int, ending: Int) -> Int? {
+  var costs = List<Int>()
+  for variant in material.variants {
+    last = variant.notes[variant.notes.size - 1]
+    join = heard.map(pitch => (variant.notes[0].pitch - pitch).abs()) else 0
+    if join > material.limits.max_leap or last.start >= ticks_left { continue }
+
+    ticks_after = ticks_left - (last.start + last.ticks).round_up(480)
+    if last.pitch == ending and ticks_after <= 4 * 480 { costs.push(100 + join) }
+    if variant.notes[0].motif_note != last.motif_note
+        and least_cost(material, Int(last.pitch), ticks_after, ending) is some(rest) {
+      costs.push(100 + join + rest)
+    }
+  }
+
+  try costs.min()
+}
+
+test "the phrase that's found is the smoothest of all that fit" {
+  material = quarters([60, each(60, 64, 67)], each(2, 4, 7))
+  for beats in [7, 9] {
+    for ending in [60, 65, 71] {
+      found = cheapest(material, Goal { beats, ending }, Smooth {})
+      expect found.map(figures => cost_of(figures))
+        == least_cost(material, none, beats * 480, ending)
+    }
+  }
+}
+
+fn cost_of(figures: [Figure]) -> Int {
+  var cost = 100 * figures.size
+  for i in 1..figures.size {
+    cost += Smooth {}.of_join(figures[i - 1].variant, figures[i].variant)
+  }
+
+  cost
+}

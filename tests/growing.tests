@@ -53,3 +53,23 @@ test "different seeds give different phrases, and not just a few" {
 
   expect tunes[0].size >= 30 and tunes[1].size >= 30
 }
+
+test "most variants join by a step, even where any leap is allowed" {
+  brief = Brief {
+    ..with_plan([fresh(64, 60)]),
+    limits: Limits { low: 48, high: 84, max_leap: 127 },
+  }
+
+  var joins = List<Int>()
+  for seed in 0..20 {
+    notes = Melody.grow(brief, seed).notes()
+    for i in 1..notes.size {
+      if notes[i].ancestry.figure_start != notes[i - 1].ancestry.figure_start {
+        joins.push((notes[i].pitch - notes[i - 1].pitch).abs())
+      }
+    }
+  }
+
+  expect 4 * joins.count(semitones => semitones is 1 | 2) >= 3 * joins.size
+  expect joins.all(semitones => semitones < 12)
+}

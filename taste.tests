@@ -1,0 +1,37 @@
+// These say which of two choices is preferred, and leave the weights free to be tuned.
+
+import ./tests/samples { song }
+import ./variants { Shape, VariantNote }
+
+const whole = Shape { first: 0, last: 4, is_flipped: false }
+
+fn sample_material() -> Material { Material.new(song().motif, song().scale, song().limits) }
+
+fn steady(levels: [Level]) -> Setting {
+  Setting { phrase: 1, levels, home: 64, quoted: none, replaces: [] }
+}
+
+// A join depends only on the recipes, and on the pitches that meet.
+fn join_cost(semitones: Int, after: Recipe = Recipe { shape: whole, shift: 0 }) -> Int {
+  note = VariantNote { start: 0, ticks: beat, pitch: 64, motif_note: 0, detour: 0 }
+  material = sample_material()
+  Taste.new(material, steady([40]), 1).of_join(
+    Variant { recipe: Recipe { shape: whole, shift: 0 }, notes: [note] },
+    Variant { recipe: after, notes: [VariantNote { ..note, pitch: 64 + semitones }] },
+  )
+}
+
+test "a step is the smoothest join, and a leap is worse the larger it is" {
+  direction = each(-1, 1)
+  expect join_cost(direction * each(1, 2)) < join_cost(direction * each(0, 3))
+  for semitones in 3..24 {
+    expect join_cost(direction * semitones) < join_cost(direction * (semitones + 1))
+  }
+}
+
+test "the same shape a step or two away is the best to follow with" {
+  sequence = Recipe { shape: whole, shift: each(-2, -1, 1, 2) }
+  expect join_cost(2, sequence) < join_cost(2, Recipe { ..sequence, shift: each(-3, 0, 3) })
+  expect join_cost(2, sequence)
+    < join_cost(2, Recipe { ..sequence, shape: Shape { ..whole, last: 2 } })
+}
