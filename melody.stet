@@ -3,6 +3,7 @@
 import ./brief { Brief, BriefError, Outline, refers_backward }
 import ./grower { Grower }
 import ./note { Note }
+import ./promises
 import ./reach
 import ./rules
 import ./taste { Quoted }
@@ -13,7 +14,7 @@ pub type Melody {
   pub readonly phrases: List<List<Note>>,
   pub readonly is_locked: List<Bool>,
 }
-  claim @is_locked.size == @phrases.size and rules.are_kept(@brief, @phrases)
+  claim @is_locked.size == @phrases.size and promises.meets_brief(@brief, @phrases)
   claim refers_backward(@brief.plan)
   claim every i, part in @brief.plan {
     if part is :repeat(source) { @phrases[i] == @phrases[source] }
@@ -124,7 +125,7 @@ pub fn Melody.regrow(edit self, phrase: Int, seed: Int) -> List<Size> fails Edit
 
 // The search isn't proved, so whatever it proposes is checked before anyone can see it.
 fn check_rules(brief: Brief, phrases: [List<Note>]) {
-  claim rules.are_kept(brief, phrases)
+  claim promises.meets_brief(brief, phrases)
 
   if not rules.are_kept(brief, phrases) { panic("the search proposed notes that break the brief") }
 }

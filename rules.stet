@@ -4,10 +4,13 @@
 import ./beats { beat }
 import ./brief { Brief }
 import ./note { Note }
+import ./promises
 
 // Whether the phrases fill their beats, reach their endings, and keep to the scale and the limits.
 // A repeat's length and ending follow from its being identical to its source.
 pub fn are_kept(wanted: Brief, phrases: [List<Note>]) -> Bool {
+  claim result == promises.meets_brief(wanted, phrases)
+
   phrases.size == wanted.plan.size
     and phrases.all(notes => notes.size >= 1 and keeps_limits(wanted, notes))
     and (every i in 1..phrases.size { can_follow(wanted, last_of(phrases[i - 1]), phrases[i][0]) })

@@ -1,0 +1,42 @@
+// The terms in which the claims state a melody's rules. None of this is compiled.
+
+import ./brief { Brief }
+import ./note { Note }
+
+// Whether every phrase keeps to the brief, apart from a repeat's being identical to its source.
+pub spec fn meets_brief(wanted: Brief, phrases: [List<Note>]) -> Bool {
+  phrases.size == wanted.plan.size
+    and (every notes in phrases { notes.size >= 1 and is_within_limits(wanted, notes) })
+    and (every i in 1..phrases.size {
+      is_small_leap(wanted, phrases[i - 1][phrases[i - 1].size - 1], phrases[i][0])
+    })
+    and every i, part in wanted.plan {
+      if part is :grown(outline) {
+        fills(phrases[i], outline.beats * 480)
+          and phrases[i][phrases[i].size - 1].pitch == outline.ending
+      }
+    }
+}
+
+// Whether the notes last from 0 to `ticks`, with no gap and no overlap.
+pub spec fn fills(notes: [Note], ticks: Int) -> Bool {
+  end_of(notes) == ticks
+    and (notes.size == 0 or notes[0].start == 0)
+    and (every each in notes { each.ticks > 0 })
+    and every i in 1..notes.size { notes[i].start == notes[i - 1].start + notes[i - 1].ticks }
+}
+
+pub spec fn end_of(notes: [Note]) -> Int {
+  if notes.size == 0 { 0 } else { notes[notes.size - 1].start + notes[notes.size - 1].ticks }
+}
+
+// Whether the notes are in the range and the scale, with no leap that's too large.
+pub spec fn is_within_limits(wanted: Brief, notes: [Note]) -> Bool {
+  (every each in notes {
+    wanted.limits.low <= each.pitch <= wanted.limits.high and wanted.scale.has(each.pitch)
+  }) and every i in 1..notes.size { is_small_leap(wanted, notes[i - 1], notes[i]) }
+}
+
+pub spec fn is_small_leap(wanted: Brief, before: Note, after: Note) -> Bool {
+  -wanted.limits.max_leap <= after.pitch - before.pitch <= wanted.limits.max_leap
+}
