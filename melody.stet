@@ -3,7 +3,7 @@
 import ./brief { Brief, BriefError, Outline, refers_backward }
 import ./grower { Grower }
 import ./note { Note }
-import ./promises
+import ./promises { notes_before, start_of }
 import ./reach
 import ./rules
 import ./taste { Quoted }
@@ -137,14 +137,74 @@ fn quoted_by(outline: Outline, phrases: [List<Note>]) -> Quoted? {
 
 // Returns all of the notes in order, timed from the start of the melody.
 pub fn Melody.notes(self) -> List<Note> {
+  // They're the phrases' notes and no others, and each phrase starts when the plan says.
+  claim result.size == notes_before(@phrases, @phrases.size)
+  claim every i, phrase in @phrases {
+    promises.has_phrase(result, notes_before(@phrases, i), phrase, start_of(@brief.plan, i))
+  }
+
+  // What's played has no gap, overlap, stray note or large leap, even from one phrase to the next.
+  claim promises.fills(result, start_of(@brief.plan, @phrases.size))
+  claim promises.is_within_limits(@brief, result)
+
+  // Every phrase ends on time, and on the note that was asked for.
+  claim every i in 0..@phrases.size {
+    result.get(notes_before(@phrases, i + 1) - 1) is some(last)
+      and last.start + last.ticks == start_of(@brief.plan, i + 1)
+      and promises.is_ending_of(@brief.plan, i, last.pitch)
+  }
+
   var timed = List<Note>(), phrase_start = 0
-  for phrase in @phrases {
-    for each in phrase {
+  for number, phrase in @phrases {
+    invariant phrase_start == start_of(@brief.plan, number)
+    invariant timed.size == notes_before(@phrases, number)
+    invariant every i in 0..number {
+      promises.has_phrase(timed, notes_before(@phrases, i), @phrases[i], start_of(@brief.plan, i))
+    }
+
+    invariant promises.fills(timed, phrase_start)
+    invariant promises.is_within_limits(@brief, timed)
+    invariant if number > 0 {
+      timed.size > 0
+        and timed[timed.size - 1].pitch == @phrases[number - 1][@phrases[number - 1].size - 1].pitch
+    }
+
+    proof is_as_planned(self, number)
+    spec before = timed
+    for at, each in phrase {
+      invariant timed.size == before.size + at
+      invariant every k in 0..before.size { timed[k] == before[k] }
+      invariant every k in 0..at {
+        promises.is_delayed(timed[before.size + k], phrase[k], phrase_start)
+      }
+
+      invariant promises.fills(timed, phrase_start + promises.end_of(phrase[..at]))
+      invariant promises.is_within_limits(@brief, timed)
+
       timed.push(Note { ..each, start: phrase_start + each.start })
     }
 
     phrase_start += phrase[phrase.size - 1].end()
   }
 
+  prove every i in 0..@phrases.size {
+    promises.end_of(@phrases[i]) == promises.length_of(@brief.plan, i)
+      and promises.is_ending_of(@brief.plan, i, @phrases[i][@phrases[i].size - 1].pitch)
+  } by {
+    is_as_planned(self, i)
+  }
+
   timed
+}
+
+// A repeat has the length and the ending of its original, since it's identical to it.
+proof fn is_as_planned(melody: Melody, phrase: Int) {
+  require 0 <= phrase < melody.phrases.size
+  decreases phrase
+
+  spec notes = melody.phrases[phrase]
+  claim notes.size >= 1 and promises.fills(notes, promises.length_of(melody.brief.plan, phrase))
+  claim promises.is_ending_of(melody.brief.plan, phrase, notes[notes.size - 1].pitch)
+
+  if melody.brief.plan[phrase] is :repeat(source) { is_as_planned(melody, source) }
 }

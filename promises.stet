@@ -1,7 +1,8 @@
 // The terms in which the claims state a melody's rules. None of this is compiled.
 
-import ./brief { Brief }
+import ./brief { Brief, Part }
 import ./note { Note }
+import ./reach
 
 // Whether every phrase keeps to the brief, apart from a repeat's being identical to its source.
 pub spec fn meets_brief(wanted: Brief, phrases: [List<Note>]) -> Bool {
@@ -39,4 +40,44 @@ pub spec fn is_within_limits(wanted: Brief, notes: [Note]) -> Bool {
 
 pub spec fn is_small_leap(wanted: Brief, before: Note, after: Note) -> Bool {
   -wanted.limits.max_leap <= after.pitch - before.pitch <= wanted.limits.max_leap
+}
+
+// The ticks that the plan gives a phrase. A repeat has those of its original.
+pub spec fn length_of(plan: [Part], phrase: Int) -> Int {
+  if plan.get(reach.first_hearing(plan, phrase)) is some(:grown(outline)) {
+    outline.beats * 480
+  } else {
+    0
+  }
+}
+
+pub spec fn is_ending_of(plan: [Part], phrase: Int, pitch: Int) -> Bool {
+  plan.get(reach.first_hearing(plan, phrase)) is some(:grown(outline)) and outline.ending == pitch
+}
+
+// The tick on which the plan has a phrase start. For the one after the last, it's the melody's end.
+pub spec fn start_of(plan: [Part], phrase: Int) -> Int {
+  if phrase <= 0 { 0 } else { start_of(plan, phrase - 1) + length_of(plan, phrase - 1) }
+}
+
+// The number of notes that are played before a phrase.
+pub spec fn notes_before(phrases: [List<Note>], phrase: Int) -> Int {
+  claim result >= 0
+
+  if 0 < phrase <= phrases.size {
+    notes_before(phrases, phrase - 1) + phrases[phrase - 1].size
+  } else {
+    0
+  }
+}
+
+// Whether `played` has a phrase's notes from the index `at` on, changed only by starting later.
+pub spec fn has_phrase(played: [Note], at: Int, phrase: [Note], delay: Int) -> Bool {
+  0 <= at
+    and at + phrase.size <= played.size
+    and every i, each in phrase { is_delayed(played[at + i], each, delay) }
+}
+
+pub spec fn is_delayed(played: Note, written: Note, delay: Int) -> Bool {
+  played.start == written.start + delay and Note { ..played, start: written.start } == written
 }
