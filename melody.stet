@@ -95,14 +95,47 @@ pub fn Melody.regrow(edit self, phrase: Int, seed: Int) -> List<Size> fails Edit
     every i in 0..@phrases.size { result.has(i) or @phrases[i] == (old @phrases)[i] }
   }
 
+  // The list has the phrase that was asked for, and all that's made from it as far as locks allow.
+  claim if succeeds {
+    result.has(phrase) and every listed in result { listed < @phrases.size }
+  }
+
+  claim if succeeds {
+    every i in 0..@phrases.size {
+      result.has(i)
+        == reach.is_due(@brief.plan, @is_locked, reach.first_hearing(@brief.plan, phrase), i)
+    }
+  }
+
+  // These two refusals are given just when they're true, and every refusal names the phrase.
+  spec exists = 0 <= phrase < (old @phrases).size
+  claim (fails :no_such_phrase(_)) == not exists
+  claim (fails :locked(_)) == (exists and reach.is_tied_to_lock(@brief.plan, @is_locked, phrase))
+  claim if fails :no_such_phrase(named) | :locked(named) | :no_alternative(named) {
+    named == phrase
+  }
+
   root = reach.original_of(@brief.plan, @checked(phrase))
   is_held = reach.held_by(@brief.plan, @is_locked)
   if is_held[root] { fail :locked(phrase) }
 
   is_reached = reach.reached_from(@brief.plan, root, is_held)
+  prove every i in 0..@phrases.size {
+    is_reached[i] == reach.is_due(@brief.plan, @is_locked, root, i)
+  } by {
+    reach.reaches_what_is_due(@brief.plan, @is_locked, root, i)
+  }
+
+  prove is_reached[phrase] by {
+    reach.repeats_are_due_together(@brief.plan, @is_locked, root, phrase)
+  }
+
   growing = Grower.new(@brief, seed)
   var phrases = copy @phrases, regrown = List<Size>()
   for each, part in @brief.plan {
+    invariant every listed in regrown { listed < each }
+    invariant every i in 0..each { regrown.has(i) == is_reached[i] }
+
     if not is_reached[each] { continue }
     phrases[each] = match part {
       :grown(outline) if each == root => growing.grow(

@@ -15,9 +15,36 @@ pub fn held_by(plan: [Part], is_locked: [Bool]) -> List<Bool> {
     if result[i] and part is :repeat(source) { result[source] }
   }
 
+  claim every i, part in plan {
+    if part is :grown(_) { result[i] == is_tied_to_lock(plan, is_locked, i) }
+  }
+
+  claim every i in 0..plan.size {
+    if result[i] { is_tied_to_lock(plan, is_locked, i) }
+  }
+
   var is_held = copy is_locked
   for phrase, part in reverse plan {
+    invariant is_held.size == plan.size
+    invariant every i in 0..plan.size {
+      if is_locked[i] { is_held[i] }
+    }
+
+    invariant every i in phrase..plan.size {
+      if is_held[i] and plan[i] is :repeat(source) { is_held[source] }
+    }
+
+    invariant every i in 0..plan.size {
+      if is_held[i] { is_tied_to_lock(plan, is_locked, i) }
+    }
+
     if is_held[phrase] and part is :repeat(source) { is_held[source] = true }
+  }
+
+  prove every i in 0..plan.size {
+    if is_held[i] { is_held[first_hearing(plan, i)] }
+  } by {
+    holds_original(plan, is_held, i)
   }
 
   is_held
@@ -34,6 +61,13 @@ pub fn reached_from(plan: [Part], root: Size, is_held: [Bool]) -> List<Bool> {
 
   claim every i, part in plan {
     if i != root and part is :repeat(source) { result[i] == (result[source] and not is_held[i]) }
+  }
+
+  claim every i, part in plan {
+    if part is :grown(outline) {
+      result[i]
+        == (not is_held[i] and (i == root or (outline.quotes is some(source) and result[source])))
+    }
   }
 
   var is_reached = List<Bool>()
@@ -71,12 +105,68 @@ pub spec fn is_made_from(plan: [Part], phrase: Int, root: Int) -> Bool {
   }
 }
 
+// Whether regrowing `root` has to grow this phrase again.
+pub spec fn is_due(plan: [Part], is_locked: [Bool], root: Int, phrase: Int) -> Bool {
+  decreases max(phrase, 0)
+
+  match plan.get(phrase) {
+    some(:repeat(source)) => source < phrase and is_due(plan, is_locked, root, source)
+    some(:grown(outline)) => not is_tied_to_lock(plan, is_locked, phrase)
+      and (phrase == root
+        or (outline.quotes is some(source)
+          and source < phrase
+          and is_due(plan, is_locked, root, source)))
+    none => false
+  }
+}
+
+// Whether a phrase is locked, or has to stay identical to one that is.
+pub spec fn is_tied_to_lock(plan: [Part], is_locked: [Bool], phrase: Int) -> Bool {
+  any other in 0..is_locked.size {
+    is_locked[other] and first_hearing(plan, other) == first_hearing(plan, phrase)
+  }
+}
+
 pub spec fn first_hearing(plan: [Part], phrase: Int) -> Int {
   decreases max(phrase, 0)
+  claim if phrase >= 0 { 0 <= result <= phrase }
 
   if plan.get(phrase) is some(:repeat(source)) and source < phrase {
     first_hearing(plan, source)
   } else {
     phrase
+  }
+}
+
+proof fn holds_original(plan: [Part], is_held: [Bool], phrase: Int) {
+  require is_held.size == plan.size and 0 <= phrase < plan.size and brief.refers_backward(plan)
+  require every i, part in plan {
+    if is_held[i] and part is :repeat(source) { is_held[source] }
+  }
+
+  decreases phrase
+  claim if is_held[phrase] { is_held[first_hearing(plan, phrase)] }
+
+  if plan[phrase] is :repeat(source) { holds_original(plan, is_held, source) }
+}
+
+// What `held_by` and then `reached_from` work out is just what's due.
+pub proof fn reaches_what_is_due(plan: [Part], is_locked: [Bool], root: Size, phrase: Int) {
+  require is_locked.size == plan.size and brief.refers_backward(plan)
+  require root < plan.size and plan[root] is :grown(_) and 0 <= phrase < plan.size
+  decreases phrase
+  claim reached_from(plan, root, held_by(plan, is_locked))[phrase]
+    == is_due(plan, is_locked, root, phrase)
+
+  if plan[phrase].source() is some(source) { reaches_what_is_due(plan, is_locked, root, source) }
+}
+
+pub proof fn repeats_are_due_together(plan: [Part], is_locked: [Bool], root: Int, phrase: Int) {
+  decreases max(phrase, 0)
+  claim is_due(plan, is_locked, root, phrase)
+    == is_due(plan, is_locked, root, first_hearing(plan, phrase))
+
+  if plan.get(phrase) is some(:repeat(source)) and source < phrase {
+    repeats_are_due_together(plan, is_locked, root, source)
   }
 }
