@@ -60,9 +60,35 @@ pub spec fn refers_backward(plan: [Part]) -> Bool {
   }
 }
 
+// Whether the brief really has this mistake. It takes a search to tell that nothing fits.
+pub spec fn has_mistake(wanted: Brief, mistake: BriefError) -> Bool {
+  match mistake {
+    :empty_motif => wanted.motif.size == 0
+    :motif_note_not_in_scale(note) =>
+      wanted.motif.get(note) is some(tone) and not wanted.scale.has(tone.pitch)
+    :empty_range => wanted.limits.low > wanted.limits.high
+    :empty_curve => wanted.intensity.size == 0
+    :ending_not_in_scale(phrase) =>
+      wanted.plan.get(phrase) is some(:grown(outline)) and not wanted.scale.has(outline.ending)
+    :ending_out_of_range(phrase) => wanted.plan.get(phrase) is some(:grown(outline))
+      and not (wanted.limits.low <= outline.ending <= wanted.limits.high)
+    :source_not_earlier(phrase) => match wanted.plan.get(phrase) {
+      some(:repeat(source)) => source >= phrase
+      some(:grown(outline)) => outline.quotes is some(source) and source >= phrase
+      none => false
+    }
+    :nothing_fits(_) => false
+  }
+}
+
 // Finds every mistake that can be seen without a search.
 pub fn Brief.check(self) fails BriefError {
   claim if succeeds { refers_backward(@plan) }
+  claim if succeeds {
+    every mistake: BriefError { not has_mistake(self, mistake) }
+  }
+
+  claim if fails BriefError(mistake) { has_mistake(self, mistake) }
 
   if @motif.is_empty() { fail :empty_motif }
   if @motif.find_where(tone => not @scale.has(tone.pitch)) is some(note) {

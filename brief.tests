@@ -31,6 +31,9 @@ test "each mistake in a brief is named" {
     == "phrase 1 refers to one that doesn't come before it"
 }
 
+expect "{BriefError.nothing_fits(2)}"
+  == "no variants fill phrase 2 and reach its ending within the limits"
+
 test "a repeat of a repeat leads back to the original, which has to join everywhere" {
   slots = lay_out([phrase(4, 60), phrase(3, 67), :repeat(0), :repeat(2)])
   expect slots.map(slot => slot.start) == [0, 4, 7, 11]

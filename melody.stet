@@ -1,6 +1,6 @@
 // A finished melody.
 
-import ./brief { Brief, BriefError, Outline, refers_backward }
+import ./brief { Brief, BriefError, Outline, has_mistake, refers_backward }
 import ./grower { Grower }
 import ./note { Note }
 import ./promises { notes_before, start_of }
@@ -37,7 +37,18 @@ EditError is Shown {
 
 // Grows a melody. The same brief and seed always give the same one.
 pub fn Melody.grow(take brief: Brief, seed: Int) -> Melody fails BriefError {
-  claim if succeeds { identical(result.brief, old brief) }
+  claim if succeeds {
+    identical(result.brief, old brief) and not result.is_locked.has(true)
+  }
+
+  // A mistake that's named is real, and a brief that has one is never searched.
+  claim if fails BriefError(problem) {
+    problem is :nothing_fits(_) or has_mistake(old brief, problem)
+  }
+
+  claim if succeeds or fails :nothing_fits(_) {
+    every mistake: BriefError { not has_mistake(old brief, mistake) }
+  }
 
   brief.check()
 
