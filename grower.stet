@@ -6,10 +6,10 @@ import ./curve { Level }
 import ./note { Ancestry, Note }
 import ./search { Figure, Goal }
 import ./taste { Quoted, Setting, Taste }
-import ./variants { Material }
+import ./variants { Material, Variant }
 
 pub type Grower {
-  material: Material,
+  pub readonly material: Material,
   slots: List<Slot>,
   intensity: List<Level>,
   home: Int,
@@ -18,6 +18,10 @@ pub type Grower {
 
 // The brief has to have passed its check.
 pub fn Grower.new(wanted: Brief, seed: Int) -> Grower {
+  claim every variant in result.material.variants {
+    variants.is_derived(variant, wanted.motif, wanted.scale)
+  }
+
   material = Material.new(wanted.motif, wanted.scale, wanted.limits)
   slots = brief.lay_out(wanted.plan)
   Grower { material, slots, intensity: wanted.intensity, home: home_pitch(slots), seed }
@@ -31,6 +35,13 @@ fn home_pitch(slots: [Slot]) -> Int {
 // Returns the notes of a phrase that isn't a repeat, timed from its own start, or none if nothing
 // fits. They never sound the same as `unlike`.
 pub fn Grower.grow(self, phrase: Size, quoted: Quoted?, unlike: [Note] = []) -> List<Note>? {
+  claim if result is some(notes) {
+    every each in notes {
+      each.ancestry.grown_in == phrase
+        and @material.variants.any(variant => is_note_of(each, variant))
+    }
+  }
+
   slot = @slots[phrase]
   goal = Goal { beats: slot.beats, ending: slot.ending, follows: slot.follows, unlike }
   levels = @levels_in(slot)
@@ -49,6 +60,10 @@ fn Grower.levels_in(self, slot: Slot) -> List<Level> {
 }
 
 fn notes_of(figure: Figure, setting: Setting) -> List<Note> {
+  claim every each in result {
+    each.ancestry.grown_in == setting.phrase and is_note_of(each, figure.variant)
+  }
+
   var notes = figure.variant.notes.map(each => Note {
     start: figure.start * beat + each.start,
     ticks: each.ticks,
@@ -73,4 +88,13 @@ fn notes_of(figure: Figure, setting: Setting) -> List<Note> {
 
   notes[notes.size - 1].ticks = figure.last_note_ticks()
   notes
+}
+
+// Whether a note has the pitch and the ancestry of one of the variant's.
+pub spec fn is_note_of(each: Note, variant: Variant) -> Bool {
+  each.ancestry.recipe == variant.recipe and any mine in variant.notes {
+    each.pitch == mine.pitch
+      and each.ancestry.motif_note == mine.motif_note
+      and each.ancestry.detour == mine.detour
+  }
 }

@@ -15,9 +15,15 @@ pub data Sketched { degree: Int, ticks: Int, motif_note: Size, detour: Int = 0 }
 
 // Returns none if the ornament finds nothing to decorate, since that would only copy the plain run.
 pub fn decorated(notes: [Sketched], ornament: Ornament) -> List<Sketched>? {
+  claim if result is some(run) {
+    every each in run { comes_from(each, notes, ornament) }
+  }
+
   longest = notes.find_max_by(note => note.ticks)
   var run = List<Sketched>()
   for i, note in notes {
+    invariant every each in run { comes_from(each, notes, ornament) }
+
     steps_to_next = notes.get(i + 1).map(next => next.degree - note.degree)
     run.append(match ornament {
       :passing if steps_to_next is some(steps) and steps.abs() > 1 => leading_on(note, steps)
@@ -28,6 +34,15 @@ pub fn decorated(notes: [Sketched], ornament: Ornament) -> List<Sketched>? {
   }
 
   if ornament is :plain or run.size > notes.size { run } else { none }
+}
+
+// Whether a decorated note has the degree and the motif's note of one that was there before.
+pub spec fn comes_from(note: Sketched, notes: [Sketched], ornament: Ornament) -> Bool {
+  any parent in notes {
+    note.degree == parent.degree
+      and note.motif_note == parent.motif_note
+      and (ornament is not :plain or note.detour == parent.detour)
+  }
 }
 
 // Gives the note's end to one that's a step from the next. That one stops short across a skip,

@@ -46,6 +46,10 @@ pub fn Scale.has(self, pitch: Pitch) -> Bool { @pitches.has(pitch) }
 pub fn Scale.degree_of(self, pitch: Pitch) -> Size? { @pitches.find(pitch) }
 
 // Returns none for a degree that's below or above all of MIDI's notes.
-pub fn Scale.pitch_at(self, degree: Int) -> Pitch? { try @pitches.get(degree) }
+pub fn Scale.pitch_at(self, degree: Int) -> Pitch? {
+  claim if result is some(pitch) { @degree_of(pitch) is some(found) and found == degree }
+
+  try @pitches.get(degree)
+}
 
 pub fn Scale.degree_count(self) -> Size { @pitches.size }

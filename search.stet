@@ -47,6 +47,10 @@ data Route { cost: Int, pitch: Pitch, is_new: Bool, variant: Size, start: Int, p
 
 // Returns none if no run of variants meets the goal.
 pub fn cheapest(material: Material, goal: Goal, costs: any Costs) -> List<Figure>? {
+  claim if result is some(figures) {
+    every figure in figures { material.variants.has(figure.variant) }
+  }
+
   var routes_to = List.filled(goal.beats + 1, List<Route>())
   for start in 0..goal.beats {
     for index, variant in material.variants {
@@ -136,6 +140,10 @@ fn offer(edit rivals: List<Route>, route: Route) {
 
 // Walks back from the last beat, where every route has the same pitch, and so at most one is new.
 fn figures_of(material: Material, routes_to: [List<Route>]) -> List<Figure>? {
+  claim if result is some(figures) {
+    every figure in figures { material.variants.has(figure.variant) }
+  }
+
   var figures = List<Figure>(), end = routes_to.size - 1
   var route = try routes_to[end].first_where(each => each.is_new)
   loop {

@@ -37,6 +37,7 @@ pub data Material { motif_size: Size, bar: Int, limits: Limits, variants: List<V
 
 pub fn Material.new(motif: [Tone], scale: Scale, limits: Limits) -> Material {
   require motif.size >= 1
+  claim every variant in result.variants { is_derived(variant, motif, scale) }
 
   bar = motif.sum(tone => tone.ticks).ceil_div(beat)
   Material { motif_size: motif.size, bar, limits, variants: derive(motif, scale, limits) }
@@ -50,15 +51,25 @@ pub fn Material.notes_dropped(self, variant: Variant) -> Int {
 // Returns every variant that keeps within the limits. The motif has to be in the scale.
 fn derive(motif: [Tone], scale: Scale, limits: Limits) -> List<Variant> {
   require motif.size >= 1
+  claim every variant in result { is_derived(variant, motif, scale) }
 
   var variants = List<Variant>()
   for shape in shapes(motif.size) {
     plain = sketch_of(motif, scale, shape)
     for ornament in Ornament.all {
       sketch = ornaments.decorated(plain, ornament) else continue
+      prove every note in sketch {
+        has_degree(motif, scale, shape, note.motif_note, note.degree)
+          and (ornament is not :plain or note.detour == 0)
+      }
+
       for opening_degree in 0..scale.degree_count() {
         recipe = Recipe { shape, ornament, shift: opening_degree - sketch[0].degree }
         notes = shifted(sketch, scale, recipe.shift) else continue
+        prove every note in notes {
+          gives_pitch(motif, scale, recipe, note.motif_note, note.detour, note.pitch)
+        }
+
         if is_within(notes, limits) { variants.push(Variant { recipe, notes }) }
       }
     }
@@ -81,6 +92,10 @@ fn shapes(motif_size: Int) -> List<Shape> {
 }
 
 fn sketch_of(motif: [Tone], scale: Scale, shape: Shape) -> List<Sketched> {
+  claim every note in result {
+    note.detour == 0 and has_degree(motif, scale, shape, note.motif_note, note.degree)
+  }
+
   axis = degree_in(scale, motif[0])
   var sketch = List<Sketched>()
   for motif_note in shape.first..=shape.last {
@@ -98,6 +113,15 @@ fn degree_in(scale: Scale, tone: Tone) -> Int {
 
 // Returns none if a note would fall off either end of the scale.
 fn shifted(sketch: [Sketched], scale: Scale, shift: Int) -> List<VariantNote>? {
+  claim if result is some(notes) {
+    notes.size == sketch.size and every i, note in notes {
+      note.motif_note == sketch[i].motif_note
+        and note.detour == sketch[i].detour
+        and scale.degree_of(note.pitch) is some(degree)
+        and degree == sketch[i].degree + note.detour + shift
+    }
+  }
+
   var notes = List<VariantNote>(), start = 0
   for note in sketch {
     Sketched { degree, ticks, motif_note, detour } = note
@@ -112,4 +136,42 @@ fn shifted(sketch: [Sketched], scale: Scale, shift: Int) -> List<VariantNote>? {
 fn is_within(notes: [VariantNote], limits: Limits) -> Bool {
   notes.all(note => limits.allows_pitch(note.pitch))
     and every i in 1..notes.size { limits.allows_leap(notes[i - 1].pitch, notes[i].pitch) }
+}
+
+// The claims are written in terms of these definitions, which are never compiled.
+
+pub spec fn is_derived(variant: Variant, motif: [Tone], scale: Scale) -> Bool {
+  every note in variant.notes {
+    gives_pitch(motif, scale, variant.recipe, note.motif_note, note.detour, note.pitch)
+  }
+}
+
+// Whether following the recipe from the motif's note, and then moving by the detour, gives this
+// pitch. Only an ornament makes a detour.
+pub spec fn gives_pitch(
+  motif: [Tone],
+  scale: Scale,
+  recipe: Recipe,
+  motif_note: Int,
+  detour: Int,
+  pitch: Pitch,
+) -> Bool {
+  (recipe.ornament is not :plain or detour == 0)
+    and scale.degree_of(pitch) is some(degree)
+    and has_degree(motif, scale, recipe.shape, motif_note, degree - detour - recipe.shift)
+}
+
+// Whether the shape keeps this note of the motif, and puts it on this degree.
+spec fn has_degree(
+  motif: [Tone],
+  scale: Scale,
+  shape: Shape,
+  motif_note: Int,
+  degree: Int,
+) -> Bool {
+  shape.first <= motif_note <= shape.last
+    and motif_note < motif.size
+    and scale.degree_of(motif[0].pitch) is some(axis)
+    and scale.degree_of(motif[motif_note].pitch) is some(given)
+    and degree - axis == if shape.is_flipped { axis - given } else { given - axis }
 }
