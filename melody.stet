@@ -15,6 +15,7 @@ pub type Melody {
   pub readonly is_locked: List<Bool>,
 }
   claim @is_locked.size == @phrases.size and promises.meets_brief(@brief, @phrases)
+  claim every notes in @phrases { promises.come_from_motif(@brief, notes) }
   claim refers_backward(@brief.plan)
   claim every i, part in @brief.plan {
     if part is :repeat(source) { @phrases[i] == @phrases[source] }
@@ -55,6 +56,8 @@ pub fn Melody.grow(take brief: Brief, seed: Int) -> Melody fails BriefError {
   growing = Grower.new(brief, seed)
   var phrases = List<List<Note>>()
   for phrase, part in brief.plan {
+    invariant every notes in phrases { promises.come_from_motif(brief, notes) }
+
     notes = match part {
       :grown(outline) =>
         growing.grow(phrase, quoted_by(outline, phrases)) else fail :nothing_fits(phrase)
@@ -147,6 +150,8 @@ pub fn Melody.regrow(edit self, phrase: Int, seed: Int) -> List<Size> fails Edit
     invariant every listed in regrown { listed < each }
     invariant every i in 0..each { regrown.has(i) == is_reached[i] }
 
+    invariant every notes in phrases { promises.come_from_motif(@brief, notes) }
+
     if not is_reached[each] { continue }
     phrases[each] = match part {
       :grown(outline) if each == root => growing.grow(
@@ -189,7 +194,7 @@ pub fn Melody.notes(self) -> List<Note> {
 
   // What's played has no gap, overlap, stray note or large leap, even from one phrase to the next.
   claim promises.fills(result, start_of(@brief.plan, @phrases.size))
-  claim promises.is_within_limits(@brief, result)
+  claim promises.is_within_limits(@brief, result) and promises.come_from_motif(@brief, result)
 
   // Every phrase ends on time, and on the note that was asked for.
   claim every i in 0..@phrases.size {
@@ -208,6 +213,7 @@ pub fn Melody.notes(self) -> List<Note> {
 
     invariant promises.fills(timed, phrase_start)
     invariant promises.is_within_limits(@brief, timed)
+    invariant promises.come_from_motif(@brief, timed)
     invariant if number > 0 {
       timed.size > 0
         and timed[timed.size - 1].pitch == @phrases[number - 1][@phrases[number - 1].size - 1].pitch
@@ -224,6 +230,7 @@ pub fn Melody.notes(self) -> List<Note> {
 
       invariant promises.fills(timed, phrase_start + promises.end_of(phrase[..at]))
       invariant promises.is_within_limits(@brief, timed)
+      invariant promises.come_from_motif(@brief, timed)
 
       timed.push(Note { ..each, start: phrase_start + each.start })
     }

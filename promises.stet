@@ -3,6 +3,7 @@
 import ./brief { Brief, Part }
 import ./note { Note }
 import ./reach
+import ./variants
 
 // Whether every phrase keeps to the brief, apart from a repeat's being identical to its source.
 pub spec fn meets_brief(wanted: Brief, phrases: [List<Note>]) -> Bool {
@@ -40,6 +41,16 @@ pub spec fn is_within_limits(wanted: Brief, notes: [Note]) -> Bool {
 
 pub spec fn is_small_leap(wanted: Brief, before: Note, after: Note) -> Bool {
   -wanted.limits.max_leap <= after.pitch - before.pitch <= wanted.limits.max_leap
+}
+
+// Whether each note has the pitch that its ancestry leads to from the motif.
+pub spec fn come_from_motif(wanted: Brief, notes: [Note]) -> Bool {
+  every each in notes {
+    variants.gives_pitch(
+      wanted.motif, wanted.scale, each.ancestry.recipe, each.ancestry.motif_note,
+      each.ancestry.detour, each.pitch,
+    )
+  }
 }
 
 // The ticks that the plan gives a phrase. A repeat has those of its original.
