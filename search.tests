@@ -66,8 +66,16 @@ test "a phrase is found exactly when trying every run finds one" {
 }
 
 // Tries every run of variants, as `can_be_filled` does, and returns the least that Smooth makes one
-// cost. `heard` is none at the start of the phrase.
-fn least_cost(material: Material, heard: Int?, ticks_left: Int, ending: Int) -> Int? {
+// cost. `heard` is none at the start of the phrase, and `known` remembers earlier answers.
+fn least_cost(
+  material: Material,
+  heard: Int?,
+  ticks_left: Int,
+  ending: Int,
+  edit known: Map<(Int?, Int), Int?>,
+) -> Int? {
+  if known.has((heard, ticks_left)) { return known[(heard, ticks_left)] }
+
   var costs = List<Int>()
   for variant in material.variants {
     last = variant.notes[variant.notes.size - 1]
@@ -77,21 +85,23 @@ fn least_cost(material: Material, heard: Int?, ticks_left: Int, ending: Int) -> 
     ticks_after = ticks_left - (last.start + last.ticks).round_up(480)
     if last.pitch == ending and ticks_after <= 4 * 480 { costs.push(100 + join) }
     if variant.notes[0].motif_note != last.motif_note
-        and least_cost(material, Int(last.pitch), ticks_after, ending) is some(rest) {
+        and least_cost(material, Int(last.pitch), ticks_after, ending, edit known) is some(rest) {
       costs.push(100 + join + rest)
     }
   }
 
-  try costs.min()
+  known[(heard, ticks_left)] = costs.min()
+  costs.min()
 }
 
 test "the phrase that's found is the smoothest of all that fit" {
   material = quarters([60, each(60, 64, 67)], each(2, 4, 7))
-  for beats in [7, 9] {
+  for beats in [7, 9, 16] {
     for ending in [60, 65, 71] {
       found = cheapest(material, Goal { beats, ending }, Smooth {})
+      var known = Map<(Int?, Int), Int?>()
       expect found.map(figures => cost_of(figures))
-        == least_cost(material, none, beats * 480, ending)
+        == least_cost(material, none, beats * 480, ending, edit known)
     }
   }
 }
