@@ -56,8 +56,6 @@ pub fn Melody.grow(take brief: Brief, seed: Int) -> Melody fails BriefError {
   growing = Grower.new(brief, seed)
   var phrases = List<List<Note>>()
   for phrase, part in brief.plan {
-    invariant every notes in phrases { promises.come_from_motif(brief, notes) }
-
     notes = match part {
       :grown(outline) =>
         growing.grow(phrase, quoted_by(outline, phrases)) else fail :nothing_fits(phrase)
@@ -136,8 +134,6 @@ pub fn Melody.regrow(edit self, phrase: Int, seed: Int) -> List<Size> fails Edit
   is_reached = reach.reached_from(@brief.plan, root, is_held)
   prove every i in 0..@phrases.size {
     is_reached[i] == reach.is_due(@brief.plan, @is_locked, root, i)
-  } by {
-    reach.reaches_what_is_due(@brief.plan, @is_locked, root, i)
   }
 
   prove is_reached[phrase] by {
@@ -149,8 +145,6 @@ pub fn Melody.regrow(edit self, phrase: Int, seed: Int) -> List<Size> fails Edit
   for each, part in @brief.plan {
     invariant every listed in regrown { listed < each }
     invariant every i in 0..each { regrown.has(i) == is_reached[i] }
-
-    invariant every notes in phrases { promises.come_from_motif(@brief, notes) }
 
     if not is_reached[each] { continue }
     phrases[each] = match part {
@@ -211,7 +205,6 @@ pub fn Melody.notes(self) -> List<Note> {
       promises.has_phrase(timed, notes_before(@phrases, i), @phrases[i], start_of(@brief.plan, i))
     }
 
-    invariant promises.fills(timed, phrase_start)
     invariant promises.is_within_limits(@brief, timed)
     invariant promises.come_from_motif(@brief, timed)
     invariant if number > 0 {
@@ -222,27 +215,17 @@ pub fn Melody.notes(self) -> List<Note> {
     proof is_as_planned(self, number)
     spec before = timed
     for at, each in phrase {
-      invariant timed.size == before.size + at
       invariant every k in 0..before.size { timed[k] == before[k] }
       invariant every k in 0..at {
         promises.is_delayed(timed[before.size + k], phrase[k], phrase_start)
       }
 
       invariant promises.fills(timed, phrase_start + promises.end_of(phrase[..at]))
-      invariant promises.is_within_limits(@brief, timed)
-      invariant promises.come_from_motif(@brief, timed)
 
       timed.push(Note { ..each, start: phrase_start + each.start })
     }
 
     phrase_start += phrase[phrase.size - 1].end()
-  }
-
-  prove every i in 0..@phrases.size {
-    promises.end_of(@phrases[i]) == promises.length_of(@brief.plan, i)
-      and promises.is_ending_of(@brief.plan, i, @phrases[i][@phrases[i].size - 1].pitch)
-  } by {
-    is_as_planned(self, i)
   }
 
   timed

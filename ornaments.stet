@@ -22,8 +22,6 @@ pub fn decorated(notes: [Sketched], ornament: Ornament) -> List<Sketched>? {
   longest = notes.find_max_by(note => note.ticks)
   var run = List<Sketched>()
   for i, note in notes {
-    invariant every each in run { comes_from(each, notes, ornament) }
-
     steps_to_next = notes.get(i + 1).map(next => next.degree - note.degree)
     run.append(match ornament {
       :passing if steps_to_next is some(steps) and steps.abs() > 1 => leading_on(note, steps)

@@ -25,15 +25,6 @@ pub fn held_by(plan: [Part], is_locked: [Bool]) -> List<Bool> {
 
   var is_held = copy is_locked
   for phrase, part in reverse plan {
-    invariant is_held.size == plan.size
-    invariant every i in 0..plan.size {
-      if is_locked[i] { is_held[i] }
-    }
-
-    invariant every i in phrase..plan.size {
-      if is_held[i] and plan[i] is :repeat(source) { is_held[source] }
-    }
-
     invariant every i in 0..plan.size {
       if is_held[i] { is_tied_to_lock(plan, is_locked, i) }
     }
@@ -138,6 +129,7 @@ pub spec fn first_hearing(plan: [Part], phrase: Int) -> Int {
   }
 }
 
+// A hold passes along a chain of repeats to the original.
 proof fn holds_original(plan: [Part], is_held: [Bool], phrase: Int) {
   require is_held.size == plan.size and 0 <= phrase < plan.size and brief.refers_backward(plan)
   require every i, part in plan {
@@ -150,17 +142,7 @@ proof fn holds_original(plan: [Part], is_held: [Bool], phrase: Int) {
   if plan[phrase] is :repeat(source) { holds_original(plan, is_held, source) }
 }
 
-// What `held_by` and then `reached_from` work out is just what's due.
-pub proof fn reaches_what_is_due(plan: [Part], is_locked: [Bool], root: Size, phrase: Int) {
-  require is_locked.size == plan.size and brief.refers_backward(plan)
-  require root < plan.size and plan[root] is :grown(_) and 0 <= phrase < plan.size
-  decreases phrase
-  claim reached_from(plan, root, held_by(plan, is_locked))[phrase]
-    == is_due(plan, is_locked, root, phrase)
-
-  if plan[phrase].source() is some(source) { reaches_what_is_due(plan, is_locked, root, source) }
-}
-
+// A repeat is grown again just when its original is.
 pub proof fn repeats_are_due_together(plan: [Part], is_locked: [Bool], root: Int, phrase: Int) {
   decreases max(phrase, 0)
   claim is_due(plan, is_locked, root, phrase)

@@ -21,10 +21,6 @@ pub fn Scale.new(tonic: Pitch, semitones: [Int]) -> Scale {
     }
 
     above_tonic = (pitch - tonic).floor_mod(12)
-    prove every above in semitones {
-      (above.floor_mod(12) == above_tonic) == ((pitch - tonic - above) % 12 == 0)
-    }
-
     if semitones.any(each => each.floor_mod(12) == above_tonic) { pitches.push(pitch) }
   }
 

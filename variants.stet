@@ -58,18 +58,9 @@ fn derive(motif: [Tone], scale: Scale, limits: Limits) -> List<Variant> {
     plain = sketch_of(motif, scale, shape)
     for ornament in Ornament.all {
       sketch = ornaments.decorated(plain, ornament) else continue
-      prove every note in sketch {
-        has_degree(motif, scale, shape, note.motif_note, note.degree)
-          and (ornament is not :plain or note.detour == 0)
-      }
-
       for opening_degree in 0..scale.degree_count() {
         recipe = Recipe { shape, ornament, shift: opening_degree - sketch[0].degree }
         notes = shifted(sketch, scale, recipe.shift) else continue
-        prove every note in notes {
-          gives_pitch(motif, scale, recipe, note.motif_note, note.detour, note.pitch)
-        }
-
         if is_within(notes, limits) { variants.push(Variant { recipe, notes }) }
       }
     }
