@@ -1,3 +1,4 @@
+import ./note { Ancestry }
 import ./scale { Scale }
 import ./variants { Limits, Tone }
 
@@ -38,6 +39,37 @@ test "a phrase has to be able to follow each of the notes that it's played after
 
 test "a motif whose only leap is too large isn't replaced by single notes" {
   expect cheapest(quarters([60, 72], 5), Goal { beats: 16, ending: 60 }, Smooth {}) is none
+}
+
+// Whether C and D, as quarter notes from beat 1, are heard in a phrase of (ticks, pitch).
+fn has_c_and_d(sound: [(Int, Pitch)]) -> Bool {
+  material = quarters([60, 62], 2)
+  variant = material.variants[0]
+  ancestry = Ancestry {
+    motif_note: 0,
+    recipe: variant.recipe,
+    detour: 0,
+    grown_in: 0,
+    figure_start: 0,
+    quoted_from: none,
+  }
+
+  var phrase = List<Note>(), start = 0
+  for (ticks, pitch) in sound {
+    phrase.push(Note { start, ticks, pitch, velocity: 64, ancestry })
+    start += ticks
+  }
+
+  Figure { variant, start: 1, beats: 2 }.is_heard_in(phrase)
+}
+
+test "a figure is heard only where both its pitches and its rhythm are" {
+  expect has_c_and_d([(480, 64), (480, 60), (480, 62), (480, 64)])
+  expect not has_c_and_d([(480, 64), (480, 60), (480, 64), (480, 64)])
+  expect not has_c_and_d([(480, 64), (240, 60), (720, 62), (480, 64)])
+  expect not has_c_and_d([(480, 64), (480, 60), (960, 62)])
+  expect not has_c_and_d([(480, 64), (480, 60), (240, 62), (240, 62)])
+  expect not has_c_and_d([])
 }
 
 // Tries every run of variants. `heard` is the pitch before, and `ticks_left` is what's left to

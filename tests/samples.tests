@@ -23,6 +23,7 @@ pub fn cramped_briefs() -> List<Brief> {
   motifs: List<List<(Pitch, Ticks)>> = [
     [(60, 960)],
     [(60, 480), (62, 480)],
+    [(60, 160), (60, 320), (60, 480)],
     [(64, 160), (60, 800)],
     [(60, 160), (62, 160), (62, 160)],
     [(62, 720), (60, 240), (64, 1440)],
