@@ -1,0 +1,60 @@
+// The preferences rule nothing out, so each is judged by how often it's met over many seeds.
+
+import motifs { Brief, Level, Limits, Melody, Note, Pitch, fresh, quote }
+import ./samples { with_plan }
+
+const seeds = 40
+
+// Returns the last phrase that each seed grows.
+fn last_phrases(brief: Brief) -> List<List<Note>> {
+  List.filled_by(seeds, seed => Melody.grow(brief, seed).phrases[brief.plan.size - 1])
+}
+
+fn figures_of(notes: [Note]) -> List<List<Note>> {
+  notes.chunks_by(note => note.ancestry.figure_start).map(figure => figure.list())
+}
+
+fn is_whole(note: Note) -> Bool {
+  note.ancestry.recipe.shape.first == 0 and note.ancestry.recipe.shape.last == 4
+}
+
+test "a later phrase states the whole motif first, often upside down" {
+  phrases = last_phrases(with_plan([fresh(4, 64), fresh(16, 60)]))
+  expect phrases.count(notes => is_whole(notes[0])) >= seeds * 9 / 10
+  expect seeds / 3 <= phrases.count(notes => notes[0].ancestry.recipe.shape.is_flipped) < seeds
+}
+
+fn fragments_at(level: Level) -> Int {
+  phrases = last_phrases(Brief { ..with_plan([fresh(32, 64)]), intensity: [level] })
+  phrases.sum(notes => figures_of(notes).count(figure => not is_whole(figure[0])))
+}
+
+test "the motif is broken up far more at the climax than in the calm" {
+  expect fragments_at(100) >= 3 * fragments_at(0)
+}
+
+test "a figure seldom straddles a bar line" {
+  bar = 4 * 480
+  figures = last_phrases(with_plan([fresh(32, 64)])).flat_map(notes => figures_of(notes))
+  straddling =
+    figures.count(figure => figure[0].start / bar != (figure[figure.size - 1].end() - 1) / bar)
+  expect 10 * straddling <= figures.size
+}
+
+test "a long phrase usually ends on a half note" {
+  phrases = last_phrases(with_plan([fresh(16, 60)]))
+  expect phrases.count(notes => notes[notes.size - 1].ticks == 960) >= seeds * 3 / 4
+}
+
+test "a quotation usually starts on the same pitch as its source" {
+  brief = with_plan([fresh(16, 64), quote(0, 16, 60)])
+  melodies = List.filled_by(seeds, seed => Melody.grow(brief, seed).phrases)
+  expect melodies.count(phrases => phrases[1][0].pitch == phrases[0][0].pitch) >= seeds * 3 / 4
+}
+
+test "in a generous range, a phrase stays near the melody's endings" {
+  ending: Pitch = each(36, 96)
+  limits = Limits { low: 24, high: 108, max_leap: 127 }
+  phrases = last_phrases(Brief { ..with_plan([fresh(4, ending), fresh(16, ending)]), limits })
+  expect phrases.all(notes => notes.all(note => (note.pitch - ending).abs() <= 18))
+}
