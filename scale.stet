@@ -39,7 +39,12 @@ pub fn Scale.pentatonic(tonic: Pitch) -> Scale { Scale.new(tonic, [0, 2, 4, 7, 9
 pub fn Scale.has(self, pitch: Pitch) -> Bool { @pitches.has(pitch) }
 
 // Returns none for a pitch that isn't in the scale.
-pub fn Scale.degree_of(self, pitch: Pitch) -> Size? { @pitches.find(pitch) }
+pub fn Scale.degree_of(self, pitch: Pitch) -> Size? {
+  claim (result is not none) == @has(pitch)
+  claim if result is some(degree) { degree == @pitches.count(other => other < pitch) }
+
+  @pitches.find(pitch)
+}
 
 // Returns none for a degree that's below or above all of MIDI's notes.
 pub fn Scale.pitch_at(self, degree: Int) -> Pitch? {
