@@ -37,7 +37,7 @@ EditError is Shown {
 }
 
 // Grows a melody. The same brief and seed always give the same one.
-pub fn Melody.grow(take brief: Brief, seed: Int) -> Melody fails BriefError {
+pub fn Melody.grow(take brief: Brief, seed: Int) -> Melody fails BriefError uses nothing {
   claim if succeeds {
     identical(result.brief, old brief) and not result.is_locked.has(true)
   }
@@ -94,7 +94,7 @@ fn Melody.checked(self, phrase: Int) -> Size fails EditError {
 // Grows a phrase again so that it sounds different, and then everything that repeats or quotes it,
 // directly or through others, as far as locks allow. For a repeat, it starts from the original. It
 // returns the numbers of the phrases that it grew again.
-pub fn Melody.regrow(edit self, phrase: Int, seed: Int) -> List<Size> fails EditError {
+pub fn Melody.regrow(edit self, phrase: Int, seed: Int) -> List<Size> fails EditError uses nothing {
   claim identical(@brief, old @brief) and @is_locked == old @is_locked
   claim if fails { @phrases == old @phrases }
   claim every i in 0..@phrases.size {
