@@ -8,6 +8,9 @@
   repeat keeps the intensity of its first hearing.
 - **Is a requested ending one pitch, or that note in any octave?** It's taken to be one pitch.
 - **What does regrowing a repeat do?** It regrows the original too, since the two stay identical.
+- **Is the motif still "exactly as given" if its last note is held?** It's taken to be. A first
+  phrase that's a little longer than the motif, and ends on the same note, may be the motif alone
+  with that note held, even if there's room for another variant after it.
 
 ## Rules that always hold
 1. Every phrase fills its beats exactly, with no gap and no overlap.
@@ -28,7 +31,8 @@
 - Ornaments add no note shorter than a sixteenth, and leave triplets alone.
 - Every variant starts on a beat, so its last note is held until the next beat.
 - A phrase's last note is cut or held to fit. It's held for at most four more beats, or the motif's
-  length if that's longer. Pitches are never bent to reach an ending.
+  length if that's longer. Its variant and the motif are each first rounded up to whole beats.
+  Pitches are never bent to reach an ending.
 - A note's velocity follows the curve on the beat where it starts, from 44 at level 0 to 110 at
   level 100. The first note of each variant gets 8 more.
 - A note or a phrase lasts at most 2^28 - 1 ticks (559,240 beats), the longest wait in a MIDI file.

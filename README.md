@@ -70,20 +70,44 @@ motifs and wider limits take more: with all 128 pitches and no limit on leaps, i
 second.
 
 ## How sure it is
-**Proved,** for every call that returns:
-- In `melody.phrases`, a repeat is identical to its source, however often either is regrown.
-- Regrowing leaves a locked phrase as it was. It also leaves every phrase that isn't the one asked
-  for, its original if it's a repeat, or made from those by repeating and quoting.
-- Every phrase that a regrowth changes is in the list that it returns, and if it's refused, nothing
-  changes.
-- Locking or unlocking a phrase changes that lock and nothing else.
-
 **Checked at run time,** each time a melody is grown or regrown: every phrase fills its beats
 exactly and ends on its note, every note is in the scale and the range, and no leap is too large,
-within a phrase or between two. It's proved that no melody skips this check. The search itself isn't
-proved, so a bug in it would be a panic.
+within a phrase or between two. It's proved that the check accepts just the melodies that keep those
+rules, and that no melody skips it. That the search keeps them isn't proved, so a bug there would be
+a panic.
 
-**Only tested:** that a phrase is found whenever some run of variants fits, that ancestry is true,
-that `notes()` lays the phrases end to end, that a regrown phrase sounds different and all of its
-unlocked quotations follow, that scales have the right notes, that the curve is followed, and that a
-seed repeats its melody.
+**Proved,** for every call that returns:
+- `notes()` has just the phrases' notes, in order, with each phrase starting when the plan says.
+  What you play therefore keeps all of the rules above, from tick 0 to the plan's end with no gap or
+  overlap, in repeats too.
+- A repeat is identical to its source, however often either is regrown.
+- Every note has the pitch that its ancestry gives: that of a motif's note which its variant kept,
+  after the flip, the shift and the detour. A variant with no ornament has no detours. The rest of
+  the ancestry, and the rhythm, are only tested.
+- Regrowing leaves a locked phrase as it was. It also leaves every phrase that isn't the one asked
+  for, its original if it's a repeat, or made from those by repeating and quoting.
+- The list that a regrowth returns has just the phrase that was asked for, its original, and all
+  that's made from them as far as locks allow. No other phrase changes. What the listed ones turn
+  into is only tested, beyond the rules above.
+- A regrowth is refused as `no_such_phrase` just when there's none, and as `locked` just when the
+  phrase, its original or a repeat of that is locked. If it's refused, nothing changes.
+- Locking or unlocking a phrase changes that lock and nothing else.
+- A brief with one of the mistakes that `BriefError` names is refused, and the mistake that's named
+  is real. Any other brief can only be refused as `nothing_fits`.
+- `Scale.new` gives just the listed notes, in every octave.
+
+The compiler also makes sure that growing and regrowing use no clock, file or outside randomness.
+
+**Tested against a plain model** (tests/model.tests), on generated briefs and on some 500 cramped
+ones:
+- `nothing_fits` and `no_alternative` are given just when there's no way, and a regrown phrase
+  sounds different.
+- The melody opens with the motif, and a quotation as its source does, whenever there's a way,
+  including after a regrowth.
+- Each figure has its variant's pitches and rhythm, and no last note is held for too long.
+- Each note is as loud as the curve says.
+
+**Tested on samples:** that the rest of a note's ancestry is true, that a quotation follows its
+source beyond the opening, that joins are smooth, that a higher intensity is higher and busier, that
+the named scales have the right notes, and that a seed repeats its melody while other seeds give
+others. Whether it sounds good isn't tested.

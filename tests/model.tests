@@ -1,4 +1,5 @@
-// A slow, plain model of what NOTES.md allows, which calls none of the package's own helpers.
+// A slow, plain model of what NOTES.md allows, which calls none of the package's helpers but
+// `Scale.has`.
 
 import motifs { Brief, Level, Note, Ornament, Outline, Recipe, Shape }
 
