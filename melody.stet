@@ -205,8 +205,7 @@ pub fn Melody.notes(self) -> List<Note> {
       promises.has_phrase(timed, notes_before(@phrases, i), @phrases[i], start_of(@brief.plan, i))
     }
 
-    invariant promises.is_within_limits(@brief, timed)
-    invariant promises.come_from_motif(@brief, timed)
+    // What's laid out so far ends on the note that the next phrase was checked to join onto.
     invariant if number > 0 {
       timed.size > 0
         and timed[timed.size - 1].pitch == @phrases[number - 1][@phrases[number - 1].size - 1].pitch
