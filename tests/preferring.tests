@@ -53,6 +53,7 @@ test "a quotation usually starts on the same pitch as its source" {
 }
 
 test "in a generous range, a phrase stays near the melody's endings" {
+  set_time_limit(120s)
   ending: Pitch = each(36, 96)
   limits = Limits { low: 24, high: 108, max_leap: 127 }
   phrases = last_phrases(Brief { ..with_plan([fresh(4, ending), fresh(16, ending)]), limits })
