@@ -190,6 +190,9 @@ pub fn Melody.notes(self) -> List<Note> {
   claim promises.fills(result, start_of(@brief.plan, @phrases.size))
   claim promises.is_within_limits(@brief, result) and promises.come_from_motif(@brief, result)
 
+  // Nothing has been cut or divided into a note that's too short to hear.
+  claim promises.can_be_heard(@brief, result)
+
   // Every phrase ends on time, and on the note that was asked for.
   claim every i in 0..@phrases.size {
     result.get(notes_before(@phrases, i + 1) - 1) is some(last)

@@ -9,6 +9,7 @@ import ./variants
 pub spec fn meets_brief(wanted: Brief, phrases: [List<Note>]) -> Bool {
   phrases.size == wanted.plan.size
     and (every notes in phrases { notes.size >= 1 and is_within_limits(wanted, notes) })
+    and (every notes in phrases { can_be_heard(wanted, notes) })
     and (every i in 1..phrases.size {
       is_small_leap(wanted, phrases[i - 1][phrases[i - 1].size - 1], phrases[i][0])
     })
@@ -41,6 +42,14 @@ pub spec fn is_within_limits(wanted: Brief, notes: [Note]) -> Bool {
 
 pub spec fn is_small_leap(wanted: Brief, before: Note, after: Note) -> Bool {
   -wanted.limits.max_leap <= after.pitch - before.pitch <= wanted.limits.max_leap
+}
+
+// Whether each note lasts for a sixteenth, or else for as long as the motif's note that it's from.
+pub spec fn can_be_heard(wanted: Brief, notes: [Note]) -> Bool {
+  every each in notes {
+    each.ticks >= 120
+      or (wanted.motif.get(each.ancestry.motif_note) is some(tone) and each.ticks >= tone.ticks)
+  }
 }
 
 // Whether each note has the pitch that its ancestry leads to from the motif.

@@ -6,13 +6,15 @@ import ./brief { Brief }
 import ./note { Note }
 import ./promises
 
-// Whether the phrases fill their beats, reach their endings, and keep to the scale and the limits.
-// A repeat's length and ending follow from its being identical to its source.
+// Whether the phrases fill their beats, reach their endings, keep to the scale and the limits, and
+// have no note that's too short. A repeat's length and ending follow from its being identical to
+// its source.
 pub fn are_kept(wanted: Brief, phrases: [List<Note>]) -> Bool {
   claim result == promises.meets_brief(wanted, phrases)
 
   phrases.size == wanted.plan.size
     and phrases.all(notes => notes.size >= 1 and keeps_limits(wanted, notes))
+    and phrases.all(notes => notes.all(each => is_long_enough(wanted, each)))
     and (every i in 1..phrases.size { can_follow(wanted, last_of(phrases[i - 1]), phrases[i][0]) })
     and every i, part in wanted.plan {
       match part {
@@ -34,6 +36,11 @@ fn keeps_limits(wanted: Brief, notes: [Note]) -> Bool {
   notes.all(
     each => wanted.limits.low <= each.pitch <= wanted.limits.high and wanted.scale.has(each.pitch)
   ) and every i in 1..notes.size { can_follow(wanted, notes[i - 1], notes[i]) }
+}
+
+fn is_long_enough(wanted: Brief, each: Note) -> Bool {
+  each.ticks >= beat / 4
+    or (wanted.motif.get(each.ancestry.motif_note) is some(tone) and each.ticks >= tone.ticks)
 }
 
 fn can_follow(wanted: Brief, before: Note, after: Note) -> Bool {

@@ -1,12 +1,14 @@
+import ./beats { Ticks }
 import ./brief { Outline }
 import ./note { Ancestry }
 import ./scale { Pitch, Scale }
-import ./variants { Limits, Recipe, Shape }
+import ./variants { Limits, Recipe, Shape, Tone }
 
 // Judges phrases of (start, ticks, pitch) against a plan of two beats that end on E, and a repeat.
-fn accepts(phrases: [List<(Int, Int, Pitch)>]) -> Bool {
+// All of their notes come from a motif of one note.
+fn accepts(phrases: [List<(Int, Int, Pitch)>], motif_ticks: Ticks = 480) -> Bool {
   wanted = Brief {
-    motif: [],
+    motif: [Tone { pitch: 60, ticks: motif_ticks }],
     scale: Scale.major(60),
     limits: Limits { low: 60, high: 69, max_leap: 4 },
     plan: [:grown(Outline { beats: 2, ending: 64 }), :repeat(0)],
@@ -31,7 +33,9 @@ fn accepts(phrases: [List<(Int, Int, Pitch)>]) -> Bool {
   })))
 }
 
-fn accepts_twice(notes: [(Int, Int, Pitch)]) -> Bool { accepts([notes.list(), notes.list()]) }
+fn accepts_twice(notes: [(Int, Int, Pitch)], motif_ticks: Ticks = 480) -> Bool {
+  accepts([notes.list(), notes.list()], motif_ticks)
+}
 
 expect accepts_twice([(0, 480, 60), (480, 480, 64)])
 
@@ -54,4 +58,12 @@ test "a wrong ending, or a note outside the scale or the range, is caught" {
 test "a large leap is caught, within a phrase or between two" {
   expect not accepts_twice([(0, 240, 65), (240, 240, 60), (480, 480, 64)])
   expect not accepts_twice([(0, 480, 69), (480, 240, 67), (720, 240, 64)])
+}
+
+test "a note that's shorter than both a sixteenth and the motif's note is caught" {
+  expect accepts_twice([(0, 840, 60), (840, 120, 64)])
+  expect not accepts_twice([(0, 841, 60), (841, 119, 64)])
+  expect not accepts_twice([(0, 119, 60), (119, 841, 64)])
+  expect accepts_twice([(0, 900, 60), (900, 60, 64)], motif_ticks: 60)
+  expect not accepts_twice([(0, 900, 60), (900, 60, 64)], motif_ticks: 61)
 }

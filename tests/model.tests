@@ -169,11 +169,12 @@ pub fn may_only_close(brief: Brief, recipe: Recipe) -> Bool {
   brief.motif.size > 1 and recipe.shape.first == recipe.shape.last
 }
 
-// Cuts or holds the last note to fit. Returns none if nothing would be left of it.
+// Cuts or holds the last note to fit. Returns none if a cut would leave less than a sixteenth.
 pub fn fitted(sound: Sound, beats: Int) -> Sound? {
   others = sound[..sound.size - 1]
+  (pitch, uncut) = sound[sound.size - 1]
   ticks = beats * 480 - others.sum(note => note.1)
-  if ticks > 0 { others + [(sound[sound.size - 1].0, ticks)] } else { none }
+  if ticks < uncut and ticks < 120 { none } else { others + [(pitch, ticks)] }
 }
 
 fn keep_two(edit kept: List<Sound>, sound: Sound) {
