@@ -11,13 +11,17 @@
 - **Is the motif still "exactly as given" if its last note is held?** It's taken to be. A first
   phrase that's a little longer than the motif, and ends on the same note, may be the motif alone
   with that note held, even if there's room for another variant after it.
+- **How short may a cut leave a phrase's ending?** A sixteenth, as with an ornament's notes. A brief
+  that can only be met with less is refused as `nothing_fits`. The alternative is to allow such an
+  ending as a last resort, though it may be too short to hear.
 
 ## Rules that always hold
 1. Every phrase fills its beats exactly, with no gap and no overlap.
 2. A repeat is identical to the phrase that it repeats, even after a regrowth.
 3. No note leaves my range or my scale, and no leap is larger than I allowed, even from one phrase
    into the next.
-4. Every phrase ends on the note that I asked for.
+4. Every phrase ends on the note that I asked for, and I can hear it. No note is shorter than a
+   sixteenth, unless it is in my motif, and then it's never made shorter still.
 5. Regrowing a phrase never touches a locked or an unrelated one, and if it's refused, nothing
    changes.
 6. Every note comes from my motif, in just the way that its ancestry says.
@@ -28,7 +32,8 @@
 - Shifts and flips are by steps of the scale, and a flip is around the motif's first note.
 - Shortening keeps the motif's head or its tail. A single note of a longer motif may only close a
   phrase.
-- Ornaments add no note shorter than a sixteenth, and leave triplets alone.
+- Ornaments divide only a note that's a whole number of sixteenths, so they leave alone triplets and
+  notes that were played off the beat.
 - Every variant starts on a beat, so its last note is held until the next beat.
 - A phrase's last note is cut or held to fit. It's held for at most four more beats, or the motif's
   length if that's longer. Its variant and the motif are each first rounded up to whole beats.

@@ -71,10 +71,10 @@ second.
 
 ## How sure it is
 **Checked at run time,** each time a melody is grown or regrown: every phrase fills its beats
-exactly and ends on its note, every note is in the scale and the range, and no leap is too large,
-within a phrase or between two. It's proved that the check accepts just the melodies that keep those
-rules, and that no melody skips it. That the search keeps them isn't proved, so a bug there would be
-a panic.
+exactly and ends on its note, every note is in the scale and the range, no leap is too large, within
+a phrase or between two, and no note is shorter than both a sixteenth and the motif's note that its
+ancestry names. It's proved that the check accepts just the melodies that keep those rules, and that
+no melody skips it. That the search keeps them isn't proved, so a bug there would be a panic.
 
 **Proved,** for every call that returns:
 - `notes()` has just the phrases' notes, in order, with each phrase starting when the plan says.
