@@ -73,3 +73,18 @@ test "most variants join by a step, even where any leap is allowed" {
   expect 4 * joins.count(semitones => semitones is 1 | 2) >= 3 * joins.size
   expect joins.all(semitones => semitones < 12)
 }
+
+test "a fresh phrase usually joins the one before it by a step, even where any leap is allowed" {
+  plan = [fresh(8, 60), fresh(8, 67), fresh(8, 62), fresh(8, 72), fresh(8, 64), fresh(8, 60)]
+  brief = Brief { ..with_plan(plan), limits: Limits { low: 55, high: 79, max_leap: 127 } }
+  var joins = List<Int>()
+  for seed in 0..20 {
+    phrases = Melody.grow(brief, seed).phrases
+    for i in 1..phrases.size {
+      joins.push((phrases[i][0].pitch - phrases[i - 1][phrases[i - 1].size - 1].pitch).abs())
+    }
+  }
+
+  expect 4 * joins.count(semitones => semitones is 1 | 2) >= 3 * joins.size
+  expect 20 * joins.count(semitones => semitones >= 12) <= joins.size
+}
