@@ -98,27 +98,27 @@ test "a phrase is found exactly when trying every run finds one" {
 }
 
 // Tries every run of variants, as `can_be_filled` does, and returns the least that Smooth makes one
-// cost. `heard` is none at the start of the phrase, and `known` remembers earlier answers.
+// cost. `heard` has each pitch that may come just before, and `known` remembers earlier answers.
 fn least_cost(
   material: Material,
-  heard: Int?,
+  heard: List<Pitch>,
   ticks_left: Int,
   ending: Int,
-  edit known: Map<(Int?, Int), Int?>,
+  edit known: Map<(List<Pitch>, Int), Int?>,
 ) -> Int? {
   if known.has((heard, ticks_left)) { return known[(heard, ticks_left)] }
 
   var costs = List<Int>()
   for variant in material.variants {
     last = variant.notes[variant.notes.size - 1]
-    join = heard.map(pitch => (variant.notes[0].pitch - pitch).abs()) else 0
-    if join > material.limits.max_leap or last.start >= ticks_left { continue }
+    joins = heard.map(pitch => (variant.notes[0].pitch - pitch).abs())
+    if joins.any(join => join > material.limits.max_leap) or last.start >= ticks_left { continue }
 
     ticks_after = ticks_left - (last.start + last.ticks).round_up(480)
-    if last.pitch == ending and ticks_after <= 4 * 480 { costs.push(100 + join) }
+    if last.pitch == ending and ticks_after <= 4 * 480 { costs.push(100 + joins.sum()) }
     if variant.notes[0].motif_note != last.motif_note
-        and least_cost(material, Int(last.pitch), ticks_after, ending, edit known) is some(rest) {
-      costs.push(100 + join + rest)
+        and least_cost(material, [last.pitch], ticks_after, ending, edit known) is some(rest) {
+      costs.push(100 + joins.sum() + rest)
     }
   }
 
@@ -126,20 +126,40 @@ fn least_cost(
   costs.min()
 }
 
+fn expect_smoothest(material: Material, goal: Goal) {
+  var known = Map<(List<Pitch>, Int), Int?>()
+  expect cheapest(material, goal, Smooth {}).map(figures => cost_of(goal.follows, figures))
+    == least_cost(material, goal.follows, goal.beats * 480, goal.ending, edit known)
+}
+
 test "the phrase that's found is the smoothest of all that fit" {
   material = quarters([60, each(60, 64, 67)], each(2, 4, 7))
   for beats in [7, 9, 16] {
-    for ending in [60, 65, 71] {
-      found = cheapest(material, Goal { beats, ending }, Smooth {})
-      var known = Map<(Int?, Int), Int?>()
-      expect found.map(figures => cost_of(figures))
-        == least_cost(material, none, beats * 480, ending, edit known)
-    }
+    for ending in [60, 65, 71] { expect_smoothest(material, Goal { beats, ending }) }
   }
 }
 
-fn cost_of(figures: [Figure]) -> Int {
+type Step = Int where 0 <= it <= 7
+type Places = List<Step> where it.size <= 3
+
+test "every join that's heard counts, wherever the phrase is played" (
+  second: Step,
+  ending: Step,
+  length: Step,
+  places: Places,
+) {
+  octave: [Pitch; 8] = [60, 62, 64, 65, 67, 69, 71, 72]
+  expect_smoothest(quarters([60, octave[second]], 9), Goal {
+    beats: length + 1,
+    ending: octave[ending],
+    follows: places.map(step => octave[step]),
+  })
+}
+
+// Counts every semitone that's crossed on the way into a figure.
+fn cost_of(follows: [Pitch], figures: [Figure]) -> Int {
   var cost = 100 * figures.size
+  for pitch in follows { cost += (figures[0].variant.first_pitch() - pitch).abs() }
   for i in 1..figures.size {
     cost += Smooth {}.of_join(figures[i - 1].variant, figures[i].variant)
   }
