@@ -44,6 +44,8 @@
 - A phrase may repeat or quote only an earlier one. An empty plan gives an empty melody.
 - Whether a brief can be met doesn't depend on the seed.
 - The melody opens with the motif exactly as given, whenever the first phrase has a way to.
+- A phrase prefers to start a step from the note before it, wherever it's heard. The melody's opening
+  comes before that, and so as a rule does a quotation's starting on its source's pitch.
 - A quotation opens with the same part of the motif as its source, the same way up, whenever it has
   a way to, and prefers to follow it for half its length. It may be shifted or decorated anew. If
   there's no way, it's still grown, and its notes' ancestry claims no quotation that didn't happen.

@@ -108,6 +108,6 @@ ones:
 - Each note is as loud as the curve says.
 
 **Tested on samples:** that the rest of a note's ancestry is true, that a quotation follows its
-source beyond the opening, that joins are smooth, that a higher intensity is higher and busier, that
-the named scales have the right notes, and that a seed repeats its melody while other seeds give
-others. Whether it sounds good isn't tested.
+source beyond the opening, that joins are smooth within a phrase and between two, that a higher
+intensity is higher and busier, that the named scales have the right notes, and that a seed repeats
+its melody while other seeds give others. Whether it sounds good isn't tested.

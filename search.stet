@@ -34,9 +34,11 @@ pub fn Figure.is_heard_in(self, phrase: [Note]) -> Bool {
     }
 }
 
-// What a search minimizes: a cost for each figure, and one for each pair of neighbors.
+// What a search minimizes: a cost for each figure, one for the way into the first from each pitch
+// that the phrase follows, and one for each pair of neighbors.
 pub trait Costs {
   of_figure(self, figure: Figure) -> Int
+  of_entry(self, heard: Pitch, opening: Variant) -> Int
   of_join(self, before: Variant, after: Variant) -> Int
 }
 
@@ -113,7 +115,8 @@ fn extend(
 
   if start == 0
       and goal.follows.all(pitch => material.limits.allows_leap(pitch, variant.first_pitch())) {
-    offer(edit routes_to[figure.end()], alone)
+    cost = goal.follows.sum(pitch => costs.of_entry(pitch, variant)) + alone.cost
+    offer(edit routes_to[figure.end()], Route { ..alone, cost })
   }
 
   for previous in 0..routes_to[start].size {

@@ -8,6 +8,7 @@ import ./beats { beat }
 import ./curve { Level }
 import ./note { Note }
 import ./ornaments { Ornament }
+import ./scale { Pitch }
 import ./search { Costs, Figure }
 import ./variants { Limits, Material, Recipe, Variant }
 
@@ -66,6 +67,13 @@ pub Taste is Costs {
       @of_shape(figure) + @of_ornament(figure) + @of_register(figure) + @of_staleness(figure)
     once = @of_opening(figure) + @of_straying(figure) + @of_meter(figure) + @of_close(figure)
     figure.beats * each_beat + once
+  }
+
+  // A phrase's ending is often far from the register that the next one aims for, so this join needs
+  // more weight than the others. A quotation would still rather start where its source did.
+  fn of_entry(self, heard: Pitch, opening: Variant) -> Int {
+    weight = if @setting.quoted is none { 3 } else { 1 }
+    weight * of_interval(opening.first_pitch() - heard)
   }
 
   // A step is the smoothest join, and the same shape a little higher or lower makes a sequence.
