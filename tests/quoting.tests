@@ -53,3 +53,11 @@ fn grows(brief: Brief, seed: Int) -> Bool {
   _ = Melody.grow(brief, seed) catch :nothing_fits(_) { return false }
   true
 }
+
+// The source has no say in the second half, though a figure there may happen to have its shape.
+test "a quotation's own way to its ending isn't put down to its source" {
+  melody = Melody.grow(with_plan([fresh(16, 64), quote(0, 16, 60)]), each(0..10))
+  expect melody.phrases[1].all(note => {
+    note.ancestry.figure_start < 8 or note.ancestry.quoted_from is none
+  })
+}
