@@ -1,4 +1,5 @@
 import motifs { Brief, Melody, Note, Shape, fresh, quote, repeat }
+import ./model
 import ./oracle { expect_lawful }
 import ./samples { Draft, with_plan }
 
@@ -43,6 +44,36 @@ test "a quoted note has a relative in its source" (draft: Draft, seed: Int) {
         and theirs.recipe.shape == mine.recipe.shape
     })
   }
+}
+
+// Expects these phrases' notes to name a source just where they follow it, which is where a figure
+// that starts in the first half has the shape of the source's on the same beat.
+fn expect_true_quotations(melody: Melody, phrases: [Size]) {
+  for phrase in phrases {
+    outline = model.outline_of(melody.brief, phrase)
+    for note in melody.phrases[phrase] {
+      mine = note.ancestry
+      follows = outline.quotes is some(source)
+        and shapes_before((outline.beats + 1) / 2, melody.phrases[source])
+          .has((mine.figure_start, mine.recipe.shape))
+      expect mine.quoted_from == if follows { outline.quotes } else { none }
+    }
+  }
+}
+
+test "a note names a source just when it follows it, grown or regrown" (
+  draft: Draft,
+  seed: Int,
+  pick: u8,
+) {
+  // A drawn plan may have no quotation, so one is added.
+  brief = draft.brief()
+  longer = Brief { ..brief, plan: brief.plan + [quote(0, 8, model.outline_of(brief, 0).ending)] }
+  var melody = Melody.grow(longer, seed) catch :nothing_fits(_) { return }
+  expect_true_quotations(melody, List.filled_by(longer.plan.size, phrase => phrase))
+
+  regrown = melody.regrow(Int(pick) % longer.plan.size, seed) catch :no_alternative(_) { return }
+  expect_true_quotations(melody, regrown)
 }
 
 test "whether a brief can be met doesn't depend on the seed" (draft: Draft, seed: Int) {
