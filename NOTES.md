@@ -49,6 +49,7 @@
 - A quotation opens with the same part of the motif as its source, the same way up, whenever it has
   a way to, and prefers to follow it for half its length. It may be shifted or decorated anew. If
   there's no way, it's still grown, and its notes' ancestry claims no quotation that didn't happen.
+  A figure that starts in the second half never counts as quoted, even if it matches the source.
 - A regrowth stops at a locked phrase, so what's made from that phrase stays too. A locked
   quotation's `quoted_from` then means its source as it was before the regrowth.
 - Only the phrase that was asked for has to sound different. A quotation may come out as it was.

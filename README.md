@@ -104,6 +104,7 @@ ones:
   sounds different.
 - The melody opens with the motif, and a quotation as its source does, whenever there's a way,
   including after a regrowth.
+- A note names a phrase that it was quoted from just when it follows that phrase.
 - Each figure has its variant's pitches and rhythm, and no last note is held for too long.
 - Each note is as loud as the curve says.
 

@@ -78,11 +78,7 @@ fn notes_of(figure: Figure, setting: Setting) -> List<Note> {
       detour: each.detour,
       grown_in: setting.phrase,
       figure_start: figure.start,
-      quoted_from: if setting.quoted is some(quoted) and quoted.has_shape_of(figure) {
-        quoted.phrase
-      } else {
-        none
-      },
+      quoted_from: setting.source_of(figure),
     },
   })
 

@@ -18,7 +18,7 @@ const last_resort = 1 << 48
 // An earlier phrase to quote, with the recipe of each of its figures by the beat that it starts on.
 pub data Quoted { phrase: Size, recipes: Map<Int, Recipe> }
 
-pub fn Quoted.has_shape_of(self, figure: Figure) -> Bool {
+fn Quoted.has_shape_of(self, figure: Figure) -> Bool {
   @recipes.get(figure.start)?.shape == figure.variant.recipe.shape
 }
 
@@ -26,6 +26,17 @@ pub fn Quoted.has_shape_of(self, figure: Figure) -> Bool {
 // `home` is the pitch that the melody lives around. If it's being regrown, `replaces` has its old
 // notes.
 pub data Setting { phrase: Size, levels: [Level], home: Int, quoted: Quoted?, replaces: [Note] }
+
+// A quotation follows its source for the first half of the phrase, and then finds its own way.
+fn Setting.to_follow(self, figure: Figure) -> read Quoted? {
+  if 2 * figure.start < @levels.size { @quoted } else { none }
+}
+
+// Returns the phrase that gave a figure its shape, if any did.
+pub fn Setting.source_of(self, figure: Figure) -> Size? {
+  quoted = try @to_follow(figure)
+  if quoted.has_shape_of(figure) { quoted.phrase } else { none }
+}
 
 // The preferences for one phrase. Its moods last throughout it, which holds it together, and its
 // whims change with every beat, which keeps it moving.
@@ -146,11 +157,9 @@ fn Taste.of_opening(self, figure: Figure) -> Int {
     + if @setting.phrase == 0 and not is_as_given { last_resort } else { 0 }
 }
 
-// A quotation follows its source for the first half of the phrase, if it can at the same pitch.
+// A quotation should have its source's shapes, if it can at the same pitch.
 fn Taste.of_straying(self, figure: Figure) -> Int {
-  quoted = @setting.quoted else return 0
-  if 2 * figure.start >= @beats { return 0 }
-
+  quoted = @setting.to_follow(figure) else return 0
   if not quoted.has_shape_of(figure) { return 400 + 80 * figure.beats }
   if quoted.recipes[figure.start].shift == figure.variant.recipe.shift {
     0
