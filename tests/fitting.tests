@@ -3,7 +3,7 @@
 import motifs { Brief, Limits, Melody, Tone, fresh }
 import ./model { ways_to_fill }
 import ./oracle { expect_lawful }
-import ./samples { Draft, cramped_briefs, with_plan }
+import ./samples { Draft, OddDraft, cramped_briefs, with_plan }
 
 fn expect_grown_if_possible(brief: Brief, seed: Int) {
   for phrase, part in brief.plan {
@@ -17,6 +17,13 @@ fn expect_grown_if_possible(brief: Brief, seed: Int) {
 }
 
 test "a brief is refused just when a phrase has no way to be filled" (draft: Draft, seed: Int) {
+  expect_grown_if_possible(draft.brief(), seed)
+}
+
+test "an odd brief is refused just when a phrase has no way to be filled" (
+  draft: OddDraft,
+  seed: Int,
+) {
   expect_grown_if_possible(draft.brief(), seed)
 }
 

@@ -2,7 +2,7 @@
 
 import motifs { Brief, Limits, Melody, Recipe, Scale, Shape, Tone, fresh, quote }
 import ./model { Sound, first_hearing, sound_of, ways_to_fill }
-import ./samples { Draft, cramped_briefs, song, with_plan }
+import ./samples { Draft, OddDraft, cramped_briefs, song, with_plan }
 
 // Whether a phrase may open with this recipe: the first with the motif as it was given, and a
 // quotation with the shape that its source now opens with.
@@ -46,6 +46,11 @@ fn expect_due_openings(brief: Brief, seed: Int, asked: [Int]) {
 type Picks = List<u8> where it.size <= 4
 
 test "phrases open as they should, grown or regrown" (draft: Draft, seed: Int, picks: Picks) {
+  brief = draft.brief()
+  expect_due_openings(brief, seed, picks.map(pick => Int(pick) % brief.plan.size))
+}
+
+test "phrases open as they should in an odd brief" (draft: OddDraft, seed: Int, picks: Picks) {
   brief = draft.brief()
   expect_due_openings(brief, seed, picks.map(pick => Int(pick) % brief.plan.size))
 }

@@ -1,7 +1,7 @@
 import motifs { Brief, EditError, Limits, Melody, Tone, fresh, quote, repeat }
 import ./model { Sound, first_hearing, sound_of, ways_to_fill }
 import ./oracle { expect_lawful }
-import ./samples { Draft, cramped_briefs, with_plan }
+import ./samples { Draft, OddDraft, cramped_briefs, with_plan }
 
 // Phrases 2 and 3 come from phrase 1, phrases 5 and 6 from 3, and phrase 4 from 0.
 fn family() -> Melody {
@@ -155,7 +155,18 @@ type Step = lock(u8) | unlock(u8) | regrow(u8, Int)
 type Steps = List<Step> where it.size <= 10
 
 test "locks and regrowths do what a plain model says" (draft: Draft, steps: Steps) {
-  var melody = Melody.grow(draft.brief(), 1) catch :nothing_fits(_) { return }
+  expect_models_steps(draft.brief(), steps)
+}
+
+test "locks and regrowths do what a plain model says in an odd brief" (
+  draft: OddDraft,
+  steps: Steps,
+) {
+  expect_models_steps(draft.brief(), steps)
+}
+
+fn expect_models_steps(brief: Brief, steps: [Step]) {
+  var melody = Melody.grow(brief, 1) catch :nothing_fits(_) { return }
   var locked = Set<Int>()
   count = melody.phrases.size
   for step in steps {

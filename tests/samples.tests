@@ -102,3 +102,41 @@ pub fn Draft.brief(self) -> Brief {
     intensity: @intensity,
   }
 }
+
+// The makings of a brief that a Draft never gives: any scale, any rhythm, and a narrow range
+// anywhere among MIDI's notes, which the motif may be far from.
+type OddTicks = Int where 1 <= it <= 1500
+type Semitones = Int where 0 <= it <= 12
+
+pub type OddDraft {
+  low: Pitch,
+  span: Semitones,
+  max_leap: Semitones,
+  steps: List<Semitones> where it.size <= 7,
+  is_far: Bool,
+  tones: List<(Small, OddTicks)> where 1 <= it.size <= 4,
+  intensity: List<Level> where it.size >= 1,
+  parts: List<PartDraft> where 1 <= it.size <= 4,
+}
+
+pub fn OddDraft.brief(self) -> Brief {
+  scale = Scale.new(@low, @steps.map(step => Int(step)) + [0])
+  limits = Limits { low: @low, high: min(@low + @span, 127), max_leap: @max_leap }
+  ladder = List.filled_by(128, pitch => Pitch(pitch)).filter(pitch => scale.has(pitch))
+  endings = ladder.filter(pitch => limits.low <= pitch <= limits.high)
+
+  pitches = ladder.filter(pitch => pitch >= if @is_far { @low / 2 } else { @low })
+
+  var plan = List<Part>()
+  for part in @parts {
+    ending = endings[part.ending % endings.size]
+    plan.push(match part.kind {
+      :quote if plan.size > 0 => quote(part.source % plan.size, part.beats + 1, ending)
+      :repeat if plan.size > 0 => repeat(part.source % plan.size)
+      :fresh | :quote | :repeat => fresh(part.beats + 1, ending)
+    })
+  }
+
+  motif = @tones.map(((degree, ticks)) => Tone { pitch: pitches[degree % pitches.size], ticks })
+  Brief { motif, scale, limits, plan, intensity: @intensity }
+}
