@@ -35,3 +35,27 @@ test "the same shape a step or two away is the best to follow with" {
   expect join_cost(2, sequence)
     < join_cost(2, Recipe { ..sequence, shape: Shape { ..whole, last: 2 } })
 }
+
+// Without this preference, chance alone would open about half of the phrases upside down.
+test "more often than not, a later phrase would rather open upside down" {
+  material = sample_material()
+  openings = material.variants.filter(variant => {
+    variant.recipe.shape.first == 0
+      and variant.recipe.shape.last == whole.last
+      and variant.recipe.shift == 3
+      and variant.recipe.ornament is :plain
+  })
+
+  [upright, flipped] = openings else panic("the whole motif fits either way up")
+  expect flipped.recipe.shape.is_flipped and not upright.recipe.shape.is_flipped
+
+  levels = List<Level>.filled(16, 40)
+  leanings = List.filled_by(300, seed => {
+    taste = Taste.new(material, steady(levels), seed)
+    taste.of_opening(Figure { variant: upright, start: 0, beats: 4 })
+      - taste.of_opening(Figure { variant: flipped, start: 0, beats: 4 })
+  })
+
+  expect leanings.count(leaning => leaning > 0) > leanings.size / 2
+  expect leanings.any(leaning => leaning < 0)
+}
