@@ -1,9 +1,10 @@
-// Finds the run of variants that fills one phrase at the least cost.
+// Finds a cheap run of variants that fills one phrase.
 //
 // This module decides what's allowed, and its caller decides what's preferred. What may come next
 // depends only on the beat that has been reached, the pitch that was last heard, and whether
 // anything is new yet. So keeping the cheapest route to each such state finds a phrase whenever
-// there is one.
+// there is one. That's the cheapest phrase if a join's cost depends only on the pitches that meet.
+// Where it depends on the recipe before too, a dearer route that would have joined better is lost.
 
 import ./beats { Beats, beat }
 import ./note { Note }
