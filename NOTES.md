@@ -8,9 +8,13 @@
   repeat keeps the intensity of its first hearing.
 - **Is a requested ending one pitch, or that note in any octave?** It's taken to be one pitch.
 - **What does regrowing a repeat do?** It regrows the original too, since the two stay identical.
-- **Is the motif still "exactly as given" if its last note is held?** It's taken to be. A first
-  phrase that's a little longer than the motif, and ends on the same note, may be the motif alone
-  with that note held, even if there's room for another variant after it.
+- **May the opening motif's last note be held?** It may. A first phrase that's a little longer than
+  the motif, and ends on the same note, may be the motif alone with that note held, even if there's
+  room for another variant after it. With a 4-beat motif in 6 beats, that's about half of all seeds
+  at intensity 0, and one in 25 at 40. The alternative is to hold it only if nothing can follow.
+- **Must a seed give the same melody in later versions?** It's taken not to, and no test pins one,
+  so retuning a preference or breaking a tie another way changes it. A program that has to keep a
+  melody should save its notes. The alternative is to pin some melodies in a test, and stop tuning.
 - **How short may a cut leave a phrase's ending?** A sixteenth, as with an ornament's notes. A brief
   that can only be met with less is refused as `nothing_fits`. The alternative is to allow such an
   ending as a last resort, though it may be too short to hear.
@@ -43,7 +47,9 @@
 - A note or a phrase lasts at most 2^28 - 1 ticks (559,240 beats), the longest wait in a MIDI file.
 - A phrase may repeat or quote only an earlier one. An empty plan gives an empty melody.
 - Whether a brief can be met doesn't depend on the seed.
-- The melody opens with the motif exactly as given, whenever the first phrase has a way to.
+- `nothing_fits` names a repeat's original if that has no way to join on where it's repeated.
+- The melody opens with the motif as given, whenever the first phrase has a way to. Its last note
+  may be held or cut, like any variant's.
 - A phrase prefers to start a step from the note before it, wherever it's heard. The melody's opening
   comes before that, and so as a rule does a quotation's starting on its source's pitch.
 - A quotation opens with the same part of the motif as its source, the same way up, whenever it has
@@ -53,3 +59,5 @@
 - A regrowth stops at a locked phrase, so what's made from that phrase stays too. A locked
   quotation's `quoted_from` then means its source as it was before the regrowth.
 - Only the phrase that was asked for has to sound different. A quotation may come out as it was.
+- Sounding different comes first, so a regrown phrase gives up the motif's or its source's opening
+  if it had only the one way to keep it.

@@ -67,7 +67,8 @@ demo/main.stet draws a tune as a piano roll, with each variant's recipe. Build i
 
 With a five-note motif and a range of two octaves, a 16-beat phrase takes about a millisecond. Longer
 motifs and wider limits take more: with all 128 pitches and no limit on leaps, it's a third of a
-second.
+second. Time and memory grow with the square of the motif's length, so keep it short: 100 notes take
+a tenth of a second, but 1,000 take ten seconds and 7 GB.
 
 ## How sure it is
 **Checked at run time,** each time a melody is grown or regrown: every phrase fills its beats
@@ -82,8 +83,9 @@ no melody skips it. That the search keeps them isn't proved, so a bug there woul
   overlap, in repeats too.
 - A repeat is identical to its source, however often either is regrown.
 - Every note has the pitch that its ancestry gives: that of a motif's note which its variant kept,
-  after the flip, the shift and the detour. A variant with no ornament has no detours. The rest of
-  the ancestry, and the rhythm, are only tested.
+  after the flip, the shift and the detour. A variant with no ornament has no detours. That a
+  figure's notes share one recipe and keep the motif's order and rhythm is only tested, as are the
+  size of a detour and the rest of the ancestry.
 - Regrowing leaves a locked phrase as it was. It also leaves every phrase that isn't the one asked
   for, its original if it's a repeat, or made from those by repeating and quoting.
 - The list that a regrowth returns has just the phrase that was asked for, its original, and all
