@@ -14,7 +14,7 @@ pub fn are_kept(wanted: Brief, phrases: [List<Note>]) -> Bool {
 
   phrases.size == wanted.plan.size
     and phrases.all(notes => notes.size >= 1 and keeps_limits(wanted, notes))
-    and phrases.all(notes => notes.all(each => is_long_enough(wanted, each)))
+    and phrases.all(notes => are_long_enough(wanted, notes))
     and (every i in 1..phrases.size { can_follow(wanted, last_of(phrases[i - 1]), phrases[i][0]) })
     and every i, part in wanted.plan {
       match part {
@@ -26,6 +26,8 @@ pub fn are_kept(wanted: Brief, phrases: [List<Note>]) -> Bool {
 }
 
 fn fills(notes: [Note], ticks: Int) -> Bool {
+  claim result == promises.fills(notes, ticks)
+
   notes[0].start == 0
     and last_of(notes).end() == ticks
     and notes.all(each => each.ticks > 0)
@@ -33,14 +35,20 @@ fn fills(notes: [Note], ticks: Int) -> Bool {
 }
 
 fn keeps_limits(wanted: Brief, notes: [Note]) -> Bool {
+  claim result == promises.is_within_limits(wanted, notes)
+
   notes.all(
     each => wanted.limits.low <= each.pitch <= wanted.limits.high and wanted.scale.has(each.pitch)
   ) and every i in 1..notes.size { can_follow(wanted, notes[i - 1], notes[i]) }
 }
 
-fn is_long_enough(wanted: Brief, each: Note) -> Bool {
-  each.ticks >= beat / 4
-    or (wanted.motif.get(each.ancestry.motif_note) is some(tone) and each.ticks >= tone.ticks)
+fn are_long_enough(wanted: Brief, notes: [Note]) -> Bool {
+  claim result == promises.can_be_heard(wanted, notes)
+
+  notes.all(each => {
+    each.ticks >= beat / 4
+      or (wanted.motif.get(each.ancestry.motif_note) is some(tone) and each.ticks >= tone.ticks)
+  })
 }
 
 fn can_follow(wanted: Brief, before: Note, after: Note) -> Bool {
