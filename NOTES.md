@@ -1,23 +1,9 @@
 # Notes
 
 ## Open questions
-- **What if a locked phrase repeats the one that's regrown?** It can't both stay as it is and stay
-  identical. So a lock on a repeat also holds the phrase that it repeats, and regrowing that phrase
-  is refused.
-- **Does a repeat follow the intensity curve?** No. "Identical" is taken to include loudness, so a
-  repeat keeps the intensity of its first hearing.
-- **Is a requested ending one pitch, or that note in any octave?** It's taken to be one pitch.
-- **What does regrowing a repeat do?** It regrows the original too, since the two stay identical.
-- **May the opening motif's last note be held?** It may. A first phrase that's a little longer than
-  the motif, and ends on the same note, may be the motif alone with that note held, even if there's
-  room for another variant after it. With a 4-beat motif in 6 beats, that's about half of all seeds
-  at intensity 0, and one in 25 at 40. The alternative is to hold it only if nothing can follow.
-- **Must a seed give the same melody in later versions?** It's taken not to, and no test pins one,
-  so retuning a preference or breaking a tie another way changes it. A program that has to keep a
-  melody should save its notes. The alternative is to pin some melodies in a test, and stop tuning.
-- **How short may a cut leave a phrase's ending?** A sixteenth, as with an ornament's notes. A brief
-  that can only be met with less is refused as `nothing_fits`. The alternative is to allow such an
-  ending as a last resort, though it may be too short to hear.
+- **Should a motif that's longer than a bar be broken up to keep within the bars?** A little. Each
+  bar line that a variant crosses counts against it, so a long motif is heard whole less often in
+  short bars. The alternative is to let a variant run on freely if it starts on a bar line.
 
 ## Rules that always hold
 1. Every phrase fills its beats exactly, with no gap and no overlap.
@@ -30,6 +16,8 @@
    changes.
 6. Every note comes from my motif, in just the way that its ancestry says.
 7. The same brief and seed give me the same melody.
+8. On every strong beat, the note that I hear belongs to the chord, in repeats too and after any
+   regrowth.
 
 ## Other rules
 - A motif has no rests, and nor does a melody. A motif outside the range is shifted into it.
@@ -41,23 +29,50 @@
 - Every variant starts on a beat, so its last note is held until the next beat.
 - A phrase's last note is cut or held to fit. It's held for at most four more beats, or the motif's
   length if that's longer. Its variant and the motif are each first rounded up to whole beats.
-  Pitches are never bent to reach an ending.
+  Pitches are never bent to reach an ending or to fit a chord.
+- An ending is one pitch, and not that note in any octave.
+- A cut leaves at least a sixteenth. A brief that can only be met with less is `nothing_fits`.
 - A note's velocity follows the curve on the beat where it starts, from 44 at level 0 to 110 at
-  level 100. The first note of each variant gets 8 more.
-- A note or a phrase lasts at most 2^28 - 1 ticks (559,240 beats), the longest wait in a MIDI file.
+  level 100. Without a harmony, the first note of each variant gets 8 more. With one, each note
+  that's struck just as a bar begins does.
+- A repeat keeps the intensity and the accents of its first hearing, wherever its own bar lines fall.
+- A note, a phrase, a chord or a bar lasts at most 2^28 - 1 ticks (559,240 beats), the longest wait
+  in a MIDI file.
 - A phrase may repeat or quote only an earlier one. An empty plan gives an empty melody.
-- Whether a brief can be met doesn't depend on the seed.
-- `nothing_fits` names a repeat's original if that has no way to join on where it's repeated.
-- The melody opens with the motif as given, whenever the first phrase has a way to. Its last note
-  may be held or cut, like any variant's.
+- `nothing_fits` and `no_alternative` are given just when there's no way, whatever the seed.
+- A seed needn't give the same melody in a later version, so a program that has to keep a melody
+  should save its notes.
+- `nothing_fits` names a repeat's original if that has no way to join on, or to fit the chords, where
+  it's repeated.
+- The melody opens with the motif as given, whenever the first phrase has a way to that fits any
+  harmony. Its last note may be held or cut, like any variant's, even if another would fit after it.
 - A phrase prefers to start a step from the note before it, wherever it's heard. The melody's opening
   comes before that, and so as a rule does a quotation's starting on its source's pitch.
 - A quotation opens with the same part of the motif as its source, the same way up, whenever it has
-  a way to, and prefers to follow it for half its length. It may be shifted or decorated anew. If
-  there's no way, it's still grown, and its notes' ancestry claims no quotation that didn't happen.
-  A figure that starts in the second half never counts as quoted, even if it matches the source.
+  a way to that fits any harmony, and prefers to follow it for half its length. It may be shifted or
+  decorated anew. If there's no way, it's still grown, and its notes' ancestry claims no quotation
+  that didn't happen. A figure that starts in the second half never counts as quoted, even if it
+  matches the source.
+- Regrowing a repeat regrows its original too.
+- A lock on a repeat also holds its original, so regrowing that is refused.
 - A regrowth stops at a locked phrase, so what's made from that phrase stays too. A locked
   quotation's `quoted_from` then means its source as it was before the regrowth.
 - Only the phrase that was asked for has to sound different. A quotation may come out as it was.
 - Sounding different comes first, so a regrown phrase gives up the motif's or its source's opening
   if it had only the one way to keep it.
+- Bars and chords run from the melody's first beat, straight across the phrases, and the list of
+  chords starts again when it runs out. With no chords, only the bars apply.
+- A chord's notes are just the listed semitones above its root, in every octave, so the root is one
+  only if it's listed. The melody doesn't use those that are outside the scale.
+- A chord with no note in the scale is a mistake in the brief, even if the melody ends before it. The
+  first such chord is named, by its number in the list.
+- The strong beats are the first of each bar, and each on which a chord starts, even if it's the same
+  chord again. The note that counts is the one that sounds as the beat begins, struck or held,
+  whether it's the motif's, an ornament or an ending.
+- A phrase has to fit the strong beats at every place where it's heard.
+- Other beats prefer the chord's notes, above all for a note that's longer than a beat, and in the
+  middle of a bar: the third beat of four or five, or the second of three.
+- Variants prefer to keep within the harmony's bars. Without a harmony, a bar is as long as the motif.
+- A repeated phrase weighs the bars and the chords of all its hearings alike.
+- A melody's chords come back in order, one for each time that a chord starts, and the last is cut at
+  the melody's end. With no chords, or no harmony, there are none.
