@@ -1,0 +1,50 @@
+// Harmonies were added on the promise that a brief without one would grow and regrow as before.
+// These fingerprints were taken before that. A later version is free to retune the preferences, and
+// then takes them again.
+
+import motifs { Brief, Melody, Tone, fresh, quote, repeat }
+import ./samples { cramped_briefs, song, with_plan }
+
+// Covers every note and its ancestry, and every refusal, as each phrase is regrown in turn.
+fn history_of(brief: Brief, seed: Int) -> Text {
+  var melody = Melody.grow(brief, seed) catch problem { return "{problem}" }
+  var history = "{melody.notes()}"
+  for phrase in 0..brief.plan.size {
+    regrown = melody.regrow(phrase, seed + 1) catch problem {
+      history.add("{problem}")
+      continue
+    }
+
+    history.add("{regrown} {melody.notes()}")
+  }
+
+  history
+}
+
+fn fingerprint(briefs: [Brief]) -> Int {
+  var hash = 0
+  for seed, brief in briefs {
+    for byte in history_of(brief, seed).bytes { hash = (hash * 257 + byte) % 1_000_000_007 }
+  }
+
+  hash
+}
+
+test "a song without a harmony grows and regrows as it always has" {
+  expect fingerprint(List.filled(10, song())) == 951_728_390
+}
+
+test "so does one whose phrases don't start on the motif's own bar lines" {
+  brief = Brief {
+    ..with_plan([fresh(7, 62), quote(0, 13, 60), repeat(0), fresh(10, 67)]),
+    motif: [(60, 720), (62, 240), (64, 470)].map(((pitch, ticks)) => Tone { pitch, ticks }),
+    intensity: [0, 100, 30],
+  }
+
+  expect fingerprint(List.filled(10, brief)) == 325_518_486
+}
+
+test "so do the cramped briefs, with the same refusals" {
+  set_time_limit(120s)
+  expect fingerprint(cramped_briefs()) == 233_598_801
+}
