@@ -2,6 +2,7 @@
 
 import ./beats { Beats }
 import ./curve { Level }
+import ./harmony { Harmony, shares_note }
 import ./scale { Pitch, Scale }
 import ./variants { Limits, Tone }
 
@@ -17,9 +18,11 @@ pub data Brief {
   limits: Limits,
   plan: List<Part>,
   intensity: List<Level> = [40],  // Spread evenly from the melody's first beat to its last.
+  harmony: Harmony? = none,
 }
 
-// Why a brief can't be turned into a melody. Each number is that of the note or phrase at fault.
+// Why a brief can't be turned into a melody. Each number is that of the note, phrase or chord at
+// fault.
 pub type BriefError =
   | empty_motif
   | motif_note_not_in_scale(Size)
@@ -29,6 +32,7 @@ pub type BriefError =
   | ending_out_of_range(Size)
   | source_not_earlier(Size)
   | nothing_fits(Size)
+  | chord_not_in_scale(Size)
 
 BriefError is Shown {
   fn text(self) -> Text {
@@ -42,6 +46,7 @@ BriefError is Shown {
       :source_not_earlier(phrase) => "phrase {phrase} refers to one that doesn't come before it"
       :nothing_fits(phrase) =>
         "no variants fill phrase {phrase} and reach its ending within the limits"
+      :chord_not_in_scale(chord) => "chord {chord} has no note in the scale"
     }
   }
 }
@@ -78,6 +83,9 @@ pub spec fn has_mistake(wanted: Brief, mistake: BriefError) -> Bool {
       none => false
     }
     :nothing_fits(_) => false
+    :chord_not_in_scale(number) => wanted.harmony is some(given)
+      and given.chords.get(number) is some(chord)
+      and not shares_note(chord, wanted.scale)
   }
 }
 
@@ -102,6 +110,11 @@ pub fn Brief.check(self) fails BriefError {
     :grown(outline) = part else continue
     if not @scale.has(outline.ending) { fail :ending_not_in_scale(phrase) }
     if not @limits.allows_pitch(outline.ending) { fail :ending_out_of_range(phrase) }
+  }
+
+  if @harmony is some(given)
+      and given.chords.find_where(chord => not chord.has_note_in(@scale)) is some(number) {
+    fail :chord_not_in_scale(number)
   }
 }
 

@@ -1,3 +1,5 @@
+import ./harmony { Chord }
+
 fn phrase(beats: Beats, ending: Pitch) -> Part { :grown(Outline { beats, ending }) }
 
 fn sound_brief() -> Brief {
@@ -29,6 +31,12 @@ test "each mistake in a brief is named" {
     == "phrase 0 ends outside the allowed range"
   expect problem_with(Brief { ..brief, plan: [phrase(4, 60), :repeat(each(1, 2))] })
     == "phrase 1 refers to one that doesn't come before it"
+}
+
+test "a chord needs only one note in the scale" {
+  // The first has only its C in the scale, and the second has nothing.
+  harmony = Harmony { beats_per_bar: 4, chords: [Chord.major(68, 4), Chord.major(66, 4)] }
+  expect problem_with(Brief { ..sound_brief(), harmony }) == "chord 1 has no note in the scale"
 }
 
 expect "{BriefError.nothing_fits(2)}"

@@ -5,6 +5,7 @@ pub module
 import ./beats as timing
 import ./brief
 import ./curve
+import ./harmony
 import ./melody
 import ./note
 import ./ornaments
@@ -19,6 +20,8 @@ pub type Brief = brief.Brief
 pub type Tone = variants.Tone
 pub type Scale = scale.Scale
 pub type Limits = variants.Limits
+pub type Harmony = harmony.Harmony
+pub type Chord = harmony.Chord
 pub type Part = brief.Part
 pub type Outline = brief.Outline
 pub type Pitch = scale.Pitch

@@ -28,7 +28,7 @@ pub fn Scale.new(tonic: Pitch, semitones: [Int]) -> Scale {
 }
 
 // Whether a pitch is a whole number of octaves from one of the listed notes.
-spec fn is_listed(tonic: Int, semitones: [Int], pitch: Int) -> Bool {
+pub spec fn is_listed(tonic: Int, semitones: [Int], pitch: Int) -> Bool {
   any above in semitones { (pitch - tonic - above) % 12 == 0 }
 }
 
