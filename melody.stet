@@ -2,6 +2,7 @@
 
 import ./brief { Brief, BriefError, Outline, has_mistake, refers_backward }
 import ./grower { Grower }
+import ./harmony { HeardChord, are_heard }
 import ./note { Note }
 import ./promises { notes_before, start_of }
 import ./reach
@@ -231,6 +232,27 @@ pub fn Melody.notes(self) -> List<Note> {
   }
 
   timed
+}
+
+// Returns the chords in the order that they're heard, timed from the start of the melody. The last
+// is cut at its end.
+pub fn Melody.chords(self) -> List<HeardChord> {
+  claim if @brief.harmony is some(given) and given.chords.size > 0 {
+    are_heard(result, given.chords, start_of(@brief.plan, @phrases.size))
+  } else {
+    result.is_empty()
+  }
+
+  given = @brief.harmony else return []
+  var end = 0
+  for number, phrase in @phrases {
+    invariant end == start_of(@brief.plan, number)
+
+    proof is_as_planned(self, number)
+    end += phrase[phrase.size - 1].end()
+  }
+
+  given.heard_until(end)
 }
 
 // A repeat has the length and the ending of its original, since it's identical to it.

@@ -32,6 +32,7 @@ pub type Beats = timing.Beats
 // What you get.
 pub type Melody = melody.Melody
 pub type Note = note.Note
+pub type HeardChord = harmony.HeardChord
 pub type Ancestry = note.Ancestry
 pub type Recipe = variants.Recipe
 pub type Shape = variants.Shape

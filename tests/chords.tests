@@ -1,6 +1,6 @@
 // The cases that came with the request for harmonies.
 
-import motifs { Beats, Brief, Chord, Harmony, Melody, Part, Pitch, Ticks, Tone, fresh }
+import motifs { Beats, Brief, Chord, Harmony, Melody, Part, Pitch, Ticks, Tone, fresh, repeat }
 import ./samples { with_plan }
 
 const c = Chord.major(60, 4)
@@ -22,4 +22,25 @@ test "a chord with no note in the scale is named, even if the melody ends before
   stranger = each(Chord.major(66, 4), Chord { ..c, semitones: [] })
   expect Melody.grow(over([c, g, stranger], [fresh(8, 60)]), seed) fails :chord_not_in_scale(2)
   expect Melody.grow(over([stranger, g, stranger], []), seed) fails :chord_not_in_scale(0)
+}
+
+fn uneven_chords() -> Brief {
+  over([Chord.major(60, 3), Chord.major(67, 2)], [fresh(4, 67), fresh(8, 60)])
+}
+
+test "the chords come back as they're heard, and the last is cut at the end" (seed: Int) {
+  heard = Melody.grow(uneven_chords(), seed).chords()
+  expect heard.map(chord => (Int(chord.root), chord.start, chord.ticks))
+    == [(60, 0, 1440), (67, 1440, 960), (60, 2400, 1440), (67, 3840, 960), (60, 4800, 960)]
+  expect heard.all(chord => chord.semitones == [0, 4, 7])
+}
+
+test "a chord that starts again is listed again, through repeats too" {
+  heard = Melody.grow(over([c], [fresh(4, 60), repeat(0)]), 1).chords()
+  expect heard.map(chord => (chord.start, chord.ticks)) == [(0, 1920), (1920, 1920)]
+}
+
+test "no chords come back if there are none, or no harmony, or no melody" {
+  brief = each(over([], [fresh(4, 60)]), with_plan([fresh(4, 60)]), over([c], []))
+  expect Melody.grow(brief, 1).chords().is_empty()
 }
