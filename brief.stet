@@ -120,8 +120,16 @@ pub fn Brief.check(self) fails BriefError {
 
 // A phrase's place in the melody, starting on the beat `start`. `original` is the grown phrase that
 // it sounds the same as, which is itself unless it's a repeat. `follows` has the pitch before each
-// place where a grown phrase is heard, so that it can be made to join at its repeats too.
-pub data Slot { start: Int, beats: Beats, ending: Pitch, original: Size, follows: List<Pitch> = [] }
+// place where a grown phrase is heard, so that it can be made to join at its repeats too, and
+// `heard_at` has the beat on which each of those places starts.
+pub data Slot {
+  start: Int,
+  beats: Beats,
+  ending: Pitch,
+  original: Size,
+  follows: List<Pitch> = [],
+  heard_at: List<Int> = [],
+}
 
 // The plan has to be from a brief that passed its check.
 pub fn lay_out(plan: [Part]) -> List<Slot> {
@@ -144,6 +152,10 @@ pub fn lay_out(plan: [Part]) -> List<Slot> {
   for phrase in 1..slots.size {
     heard = slots[phrase - 1].ending
     slots[slots[phrase].original].follows.push_unique(heard)
+  }
+
+  for phrase in 0..slots.size {
+    slots[slots[phrase].original].heard_at.push(slots[phrase].start)
   }
 
   slots

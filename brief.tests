@@ -47,4 +47,5 @@ test "a repeat of a repeat leads back to the original, which has to join everywh
   expect slots.map(slot => slot.start) == [0, 4, 7, 11]
   expect slots.map(slot => slot.original) == [0, 1, 0, 0]
   expect slots[0].follows == [67, 60] and slots[1].follows == [60]
+  expect slots[0].heard_at == [0, 7, 11] and slots[1].heard_at == [4]
 }

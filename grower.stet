@@ -1,8 +1,10 @@
 // Grows the notes of one phrase at a time.
 
+import ./backing { Backing }
 import ./beats { beat }
 import ./brief { Brief, Slot }
 import ./curve { Level }
+import ./harmony { Harmony }
 import ./note { Ancestry, Note }
 import ./search { Figure, Goal }
 import ./taste { Quoted, Setting, Taste }
@@ -12,6 +14,7 @@ pub type Grower {
   pub readonly material: Material,
   slots: List<Slot>,
   intensity: List<Level>,
+  harmony: Harmony?,
   home: Int,
   seed: Int,
 }
@@ -24,7 +27,14 @@ pub fn Grower.new(wanted: Brief, seed: Int) -> Grower {
 
   material = Material.new(wanted.motif, wanted.scale, wanted.limits)
   slots = brief.lay_out(wanted.plan)
-  Grower { material, slots, intensity: wanted.intensity, home: home_pitch(slots), seed }
+  Grower {
+    material,
+    slots,
+    intensity: wanted.intensity,
+    harmony: wanted.harmony,
+    home: home_pitch(slots),
+    seed,
+  }
 }
 
 // The melody keeps coming back to its endings, so their mean says where in the range it lives.
@@ -43,9 +53,10 @@ pub fn Grower.grow(self, phrase: Size, quoted: Quoted?, unlike: [Note] = []) -> 
   }
 
   slot = @slots[phrase]
+  backing = @harmony.map(given => Backing.new(given, slot.heard_at, slot.beats))
   goal = Goal { beats: slot.beats, ending: slot.ending, follows: slot.follows, unlike }
   levels = @levels_in(slot)
-  setting = Setting { phrase, levels, home: @home, quoted, replaces: unlike }
+  setting = Setting { phrase, levels, home: @home, quoted, replaces: unlike, backing }
   figures = try search.cheapest(@material, goal, Taste.new(@material, setting, @seed))
   figures.flat_map(figure => notes_of(figure, setting))
 }
@@ -70,7 +81,7 @@ fn notes_of(figure: Figure, setting: Setting) -> List<Note> {
     pitch: each.pitch,
     velocity: curve.velocity(
       setting.levels[figure.start + each.start / beat],
-      is_accented: each.start == 0,
+      is_accented: is_accented(figure, each.start, setting),
     ),
     ancestry: Ancestry {
       motif_note: each.motif_note,
@@ -84,6 +95,13 @@ fn notes_of(figure: Figure, setting: Setting) -> List<Note> {
 
   notes[notes.size - 1].ticks = figure.last_note_ticks()
   notes
+}
+
+// A harmony's bars give the accents, or else each figure's first note has one. `tick` is counted
+// from the figure's start.
+fn is_accented(figure: Figure, tick: Int, setting: Setting) -> Bool {
+  backing = setting.backing else return tick == 0
+  backing.begins_bar(figure.start * beat + tick)
 }
 
 // Whether a note has the pitch and the ancestry of one of the variant's.

@@ -91,7 +91,7 @@ fn can_close(material: Material, goal: Goal, variant: Variant, start: Int) -> Bo
   beats_left = goal.beats - start
   last.pitch == goal.ending
     and beats_left * beat - last.start >= min(last.ticks, beat / 4)
-    and beats_left - variant.beats() <= max(material.bar, 4)
+    and beats_left - variant.beats() <= max(material.motif_beats, 4)
 }
 
 // Adds a figure to each route that can lead into it. `index` is its variant's place in the

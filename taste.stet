@@ -4,6 +4,7 @@
 // throughout a figure is counted for each beat, or a few long figures would always win.
 
 import random
+import ./backing { Backing }
 import ./beats { beat }
 import ./curve { Level }
 import ./note { Note }
@@ -24,8 +25,15 @@ fn Quoted.has_shape_of(self, figure: Figure) -> Bool {
 
 // What's known of a phrase before it's grown. `levels` has the intensity on each of its beats, and
 // `home` is the pitch that the melody lives around. If it's being regrown, `replaces` has its old
-// notes.
-pub data Setting { phrase: Size, levels: [Level], home: Int, quoted: Quoted?, replaces: [Note] }
+// notes. It has a backing if the brief has a harmony.
+pub data Setting {
+  phrase: Size,
+  levels: [Level],
+  home: Int,
+  quoted: Quoted?,
+  replaces: [Note],
+  backing: read Backing? = none,
+}
 
 // A quotation follows its source for the first half of the phrase, and then finds its own way.
 fn Setting.to_follow(self, figure: Figure) -> read Quoted? {
@@ -175,10 +183,18 @@ fn Taste.of_staleness(self, figure: Figure) -> Int {
 
 // A figure shouldn't straddle a bar line, or have its rhythm changed to reach the next beat.
 fn Taste.of_meter(self, figure: Figure) -> Int {
-  into_bar = figure.start % @material.bar
-  straddles = into_bar > 0 and into_bar + figure.beats > @material.bar
   is_padded = figure.end() < @beats and figure.last_note_ticks() != figure.variant.last_note().ticks
-  (if straddles { 50 } else { 0 }) + if is_padded { 15 } else { 0 }
+  @of_straddling(figure) + if is_padded { 15 } else { 0 }
+}
+
+// Without a harmony, the motif's length serves as the length of a bar.
+fn Taste.of_straddling(self, figure: Figure) -> Int {
+  if @setting.backing is some(backing) {
+    return 50 * backing.bar_lines_between(figure.start, figure.end()) / backing.hearings
+  }
+
+  into_bar = figure.start % @material.motif_beats
+  if into_bar > 0 and into_bar + figure.beats > @material.motif_beats { 50 } else { 0 }
 }
 
 // The last note should be long enough to sound like an ending, and not so long that the tune

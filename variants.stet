@@ -32,15 +32,15 @@ pub fn Variant.last_note(self) -> VariantNote { @notes[@notes.size - 1] }
 // The beats that it takes up in a phrase, where its last note is held until the next beat.
 pub fn Variant.beats(self) -> Int { (@last_note().start + @last_note().ticks).ceil_div(beat) }
 
-// All that phrases are built from. The motif's length in beats serves as the length of a bar.
-pub data Material { motif_size: Size, bar: Int, limits: Limits, variants: List<Variant> }
+// All that phrases are built from. The motif's length is rounded up to whole beats.
+pub data Material { motif_size: Size, motif_beats: Int, limits: Limits, variants: List<Variant> }
 
 pub fn Material.new(motif: [Tone], scale: Scale, limits: Limits) -> Material {
   require motif.size >= 1
   claim every variant in result.variants { is_derived(variant, motif, scale) }
 
-  bar = motif.sum(tone => tone.ticks).ceil_div(beat)
-  Material { motif_size: motif.size, bar, limits, variants: derive(motif, scale, limits) }
+  motif_beats = motif.sum(tone => tone.ticks).ceil_div(beat)
+  Material { motif_size: motif.size, motif_beats, limits, variants: derive(motif, scale, limits) }
 }
 
 // The number of the motif's notes that the variant leaves out.

@@ -1,4 +1,4 @@
-import motifs { Brief, Limits, Melody, Tone, fresh, repeat }
+import motifs { Brief, Harmony, Limits, Melody, Tone, fresh, repeat }
 import ./oracle { expect_lawful }
 import ./samples { Draft, song, with_plan }
 
@@ -9,6 +9,11 @@ test "a song keeps every rule, whatever the seed" (seed: Int) {
 test "any melody that grows keeps every rule" (draft: Draft, seed: Int) {
   melody = Melody.grow(draft.brief(), seed) catch :nothing_fits(_) { return }
   expect_lawful(melody)
+}
+
+test "bars alone rule nothing out, and move the accents" (seed: Int) {
+  harmony = Harmony { beats_per_bar: each(1, 3, 5) }
+  expect_lawful(Melody.grow(Brief { ..song(), harmony }, seed))
 }
 
 test "a melody opens with the motif as it was given" (seed: Int) {

@@ -38,8 +38,8 @@ pub fn expect_lawful(melody: Melody) {
   expect_curves_loudness(melody)
 }
 
-// A note is as loud as the curve on the beat where it's first heard, and a figure's first note is
-// accented.
+// A note is as loud as the curve on the beat where it's first heard, and is accented if it begins a
+// bar there. Without a harmony, a figure's first note is.
 fn expect_curves_loudness(melody: Melody) {
   brief = melody.brief
   lengths = List.filled_by(brief.plan.size, phrase => Int(outline_of(brief, phrase).beats))
@@ -48,8 +48,13 @@ fn expect_curves_loudness(melody: Melody) {
     first_beat = lengths[..model.first_hearing(brief, phrase)].sum()
     for note in notes {
       level = model.level_on(brief.intensity, first_beat + note.start / 480, total)
-      accent = if note.start == note.ancestry.figure_start * 480 { 8 } else { 0 }
-      expect note.velocity == 44 + 2 * level / 3 + accent
+      is_accented = match brief.harmony {
+        some(harmony) =>
+          note.start % 480 == 0 and (first_beat + note.start / 480) % harmony.beats_per_bar == 0
+        none => note.start == note.ancestry.figure_start * 480
+      }
+
+      expect note.velocity == 44 + 2 * level / 3 + if is_accented { 8 } else { 0 }
     }
   }
 }

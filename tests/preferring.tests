@@ -1,6 +1,6 @@
 // The preferences rule nothing out, so each is judged by how often it's met over many seeds.
 
-import motifs { Brief, Level, Limits, Melody, Note, Pitch, fresh, quote }
+import motifs { Brief, Harmony, Level, Limits, Melody, Note, Pitch, fresh, quote }
 import ./samples { with_plan }
 
 const seeds = 40
@@ -39,6 +39,28 @@ test "a figure seldom straddles a bar line" {
   straddling =
     figures.count(figure => figure[0].start / bar != (figure[figure.size - 1].end() - 1) / bar)
   expect 10 * straddling <= figures.size
+}
+
+// Returns the beats of the melody on which each figure of its second phrase starts and ends.
+fn spans_over(harmony: Harmony?) -> List<(Int, Int)> {
+  brief = Brief { ..with_plan([fresh(7, 60), fresh(32, 64)]), harmony }
+  last_phrases(brief).flat_map(notes => figures_of(notes)).map(figure => {
+    (7 + figure[0].start / 480, 7 + figure[figure.size - 1].end() / 480)
+  })
+}
+
+fn percent_straddling(spans: [(Int, Int)], bar: Int) -> Int {
+  100 * spans.count(((start, end)) => start / bar != (end - 1) / bar) / spans.size
+}
+
+test "figures keep within a harmony's bars, though their phrase starts inside one" {
+  set_time_limit(120s)
+  bar = each(3, 4, 5)
+  spans = spans_over(Harmony { beats_per_bar: bar })
+  expect 2 * percent_straddling(spans, bar) <= percent_straddling(spans_over(none), bar)
+
+  // The whole motif is longer than a bar of three, so that can't help it.
+  expect percent_straddling(spans.filter(((start, end)) => end - start <= bar), bar) <= 20
 }
 
 test "a long phrase usually ends on a half note" {
