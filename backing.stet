@@ -4,30 +4,47 @@
 // cost the same however long a note is and however often the phrase is repeated.
 
 import ./beats { Beats, beat }
-import ./harmony { Harmony }
+import ./chart { Chart }
+import ./scale { Pitch }
 
 pub type Backing {
   pub readonly hearings: Size,
   beats_per_bar: Beats,
   first_start: Int,
-  bar_lines_before: List<Int>,  // For each beat of the phrase, and for its end.
+  totals: List<Totals>,  // Up to each beat of the phrase, and up to its end.
 }
 
+// The beats that a pitch would sound on while it's outside their chord.
+pub data Clashes { strong: Int = 0 }
+
+// `clashes` has an entry for each of an octave's pitches, from C up.
+data Totals { bar_lines: Int = 0, clashes: [Clashes; 12] = [Clashes {}; 12] }
+
 // `heard_at` has each beat of the melody on which the phrase starts, in order.
-pub fn Backing.new(given: Harmony, heard_at: [Int], beats: Beats) -> Backing {
+pub fn Backing.new(chart: Chart, heard_at: [Int], beats: Beats) -> Backing {
   require heard_at.size >= 1
 
-  var bar_lines_before: List<Int> = [0]
+  var so_far = Totals {}, totals: List<Totals> = [so_far]
   for at in 0..beats {
-    bar_lines = heard_at.count(start => (start + at) % given.beats_per_bar == 0)
-    bar_lines_before.push(bar_lines_before[at] + bar_lines)
+    for start in heard_at { so_far.add_beat(chart, start + at) }
+    totals.push(so_far)
   }
 
   Backing {
     hearings: heard_at.size,
-    beats_per_bar: given.beats_per_bar,
+    beats_per_bar: chart.given.beats_per_bar,
     first_start: heard_at[0],
-    bar_lines_before,
+    totals,
+  }
+}
+
+fn Totals.add_beat(edit self, chart: Chart, beat_number: Int) {
+  if beat_number % chart.given.beats_per_bar == 0 { @bar_lines += 1 }
+
+  footing = chart.on(beat_number) else return
+  for pitch in 0..12 {
+    if chart.given.chords[footing.chord].has(pitch) { continue }
+    if footing.is_strong { @clashes[pitch].strong += 1 }
   }
 }
 
@@ -39,5 +56,13 @@ pub fn Backing.begins_bar(self, tick: Int) -> Bool {
 
 // The bar lines that fall strictly between two beats of the phrase, over all of its hearings.
 pub fn Backing.bar_lines_between(self, start: Int, end: Int) -> Int {
-  @bar_lines_before[end] - @bar_lines_before[start + 1]
+  @totals[end].bar_lines - @totals[start + 1].bar_lines
+}
+
+// The clashes of a note that lasts from one tick of the phrase to another, over all of its
+// hearings. A beat counts if the note is sounding as it begins.
+pub fn Backing.clashes(self, pitch: Pitch, start: Int, end: Int) -> Clashes {
+  before = @totals[start.ceil_div(beat)].clashes[pitch % 12]
+  after = @totals[end.ceil_div(beat)].clashes[pitch % 12]
+  Clashes { strong: after.strong - before.strong }
 }

@@ -3,8 +3,8 @@
 import ./backing { Backing }
 import ./beats { beat }
 import ./brief { Brief, Slot }
+import ./chart { Chart }
 import ./curve { Level }
-import ./harmony { Harmony }
 import ./note { Ancestry, Note }
 import ./search { Figure, Goal }
 import ./taste { Quoted, Setting, Taste }
@@ -14,7 +14,7 @@ pub type Grower {
   pub readonly material: Material,
   slots: List<Slot>,
   intensity: List<Level>,
-  harmony: Harmony?,
+  chart: Chart?,
   home: Int,
   seed: Int,
 }
@@ -31,7 +31,7 @@ pub fn Grower.new(wanted: Brief, seed: Int) -> Grower {
     material,
     slots,
     intensity: wanted.intensity,
-    harmony: wanted.harmony,
+    chart: wanted.harmony.map(given => Chart.new(given)),
     home: home_pitch(slots),
     seed,
   }
@@ -53,8 +53,8 @@ pub fn Grower.grow(self, phrase: Size, quoted: Quoted?, unlike: [Note] = []) -> 
   }
 
   slot = @slots[phrase]
-  backing = @harmony.map(given => Backing.new(given, slot.heard_at, slot.beats))
-  goal = Goal { beats: slot.beats, ending: slot.ending, follows: slot.follows, unlike }
+  backing = @chart.map(each => Backing.new(each, slot.heard_at, slot.beats))
+  goal = Goal { beats: slot.beats, ending: slot.ending, follows: slot.follows, unlike, backing }
   levels = @levels_in(slot)
   setting = Setting { phrase, levels, home: @home, quoted, replaces: unlike, backing }
   figures = try search.cheapest(@material, goal, Taste.new(@material, setting, @seed))

@@ -6,14 +6,22 @@
 // there is one. That's the cheapest phrase if a join's cost depends only on the pitches that meet.
 // Where it depends on the recipe before too, a dearer route that would have joined better is lost.
 
+import ./backing { Backing, Clashes }
 import ./beats { Beats, beat }
 import ./note { Note }
 import ./scale { Pitch }
 import ./variants { Material, Variant }
 
 // `follows` has the pitch that's heard just before the phrase, for each place where it's played.
-// If `unlike` has notes, the phrase mustn't sound the same as they do.
-pub data Goal { beats: Beats, ending: Pitch, follows: List<Pitch> = [], unlike: [Note] = [] }
+// If `unlike` has notes, the phrase mustn't sound the same as they do. If it has a backing, it
+// has to fit the strong beats of that.
+pub data Goal {
+  beats: Beats,
+  ending: Pitch,
+  follows: List<Pitch> = [],
+  unlike: [Note] = [],
+  backing: read Backing? = none,
+}
 
 // A variant in its place in a phrase, which always starts on a beat. Its last note is held, or in
 // the closing figure perhaps cut, so that it lasts for just these beats.
@@ -22,6 +30,14 @@ pub data Figure { variant: read Variant, start: Int, beats: Int }
 pub fn Figure.middle(self) -> Int { @start + @beats / 2 }
 pub fn Figure.end(self) -> Int { @start + @beats }
 pub fn Figure.last_note_ticks(self) -> Int { @beats * beat - @variant.last_note().start }
+
+// The clashes of one of the figure's notes, for as long as it sounds here.
+pub fn Figure.clashes(self, note_number: Size, backing: Backing) -> Clashes {
+  mine = @variant.notes[note_number]
+  start = @start * beat + mine.start
+  ticks = if note_number == @variant.notes.size - 1 { @last_note_ticks() } else { mine.ticks }
+  backing.clashes(mine.pitch, start, start + ticks)
+}
 
 // Whether a phrase already has just this figure's pitches and rhythm in this place. Recipes can't
 // tell, since different ones may give the same notes.
@@ -94,8 +110,13 @@ fn can_close(material: Material, goal: Goal, variant: Variant, start: Int) -> Bo
     and beats_left - variant.beats() <= max(material.motif_beats, 4)
 }
 
-// Adds a figure to each route that can lead into it. `index` is its variant's place in the
-// material.
+fn fits_strong_beats(goal: Goal, figure: Figure) -> Bool {
+  backing = goal.backing else return true
+  every i in 0..figure.variant.notes.size { figure.clashes(i, backing).strong == 0 }
+}
+
+// Adds a figure, if it fits the chords, to each route that can lead into it. `index` is its
+// variant's place in the material.
 fn extend(
   edit routes_to: [List<Route>],
   material: Material,
@@ -104,6 +125,8 @@ fn extend(
   index: Size,
   figure: Figure,
 ) {
+  if not fits_strong_beats(goal, figure) { return }
+
   Figure { variant, start, .. } = figure
   alone = Route {
     cost: costs.of_figure(figure),

@@ -1,13 +1,19 @@
 // The cases that came with the request for harmonies.
 
 import motifs {
-  Beats, Brief, Chord, Harmony, Limits, Melody, Part, Pitch, Ticks, Tone, fresh, repeat,
+  Beats, Brief, Chord, Harmony, Limits, Melody, Part, Pitch, Ticks, Shape, Tone, fresh, quote,
+  repeat,
 }
+import ./model { sound_of }
 import ./oracle { expect_lawful }
 import ./samples { with_plan }
 
 const c = Chord.major(60, 4)
+const dm = Chord.minor(62, 4)
+const em = Chord.minor(64, 4)
+const f = Chord.major(65, 4)
 const g = Chord.major(67, 4)
+const am = Chord.minor(69, 4)
 
 fn tones(motif: [(Pitch, Ticks)]) -> List<Tone> {
   motif.map(((pitch, ticks)) => Tone { pitch, ticks })
@@ -63,4 +69,89 @@ test "a waltz is accented on its bar lines, and its repeat has the same accents"
   for note in melody.phrases[each(0, 1)] {
     expect note.velocity == if note.start is 0 | 1440 { 78 } else { 70 }
   }
+}
+
+// The name of the note that's sounding as a beat begins.
+fn name_on(melody: Melody, beat: Int) -> Char {
+  note = melody.notes().last_where(each => each.start <= beat * 480) else panic("it has notes")
+  "C#D#EF#G#A#B".char_list()[note.pitch % 12]
+}
+
+fn sixteen_bars() -> Brief {
+  plan = [fresh(16, 62), quote(0, 16, 60), fresh(16, 67), repeat(1)]
+  Brief { ..over([c, am, f, g, c, f, g, c], plan), intensity: [10, 40, 90, 20] }
+}
+
+// Counts those of the sixteen bars that have a note of their chord on this beat.
+fn bars_in_chord(melody: Melody, beat: Int) -> Int {
+  names = ["CEG", "ACE", "FAC", "GBD", "CEG", "FAC", "GBD", "CEG"]
+  List.filled_by(16, bar => bar).count(bar => {
+    names[bar % 8].char_list().has(name_on(melody, 4 * bar + beat))
+  })
+}
+
+test "every bar opens on a note of its chord, grown or regrown" (seed: Int, next_seed: Int) {
+  var melody = Melody.grow(sixteen_bars(), seed)
+  expect_lawful(melody)
+  expect sound_of(melody.notes()[..4]) == [(60, 240), (62, 240), (64, 480), (67, 960)]
+  expect bars_in_chord(melody, 0) == 16
+
+  expect melody.regrow(0, next_seed) == [0, 1, 3]
+  expect_lawful(melody)
+  expect bars_in_chord(melody, 0) == 16
+}
+
+test "a quotation is shifted to fit its own chord" (seed: Int) {
+  brief = over([c, am, f, g, dm, f, g, c], [fresh(16, 62), quote(0, 16, 60)])
+  melody = Melody.grow(brief, seed)
+  expect_lawful(melody)
+  expect melody.phrases[1][0].ancestry.recipe.shape
+    == Shape { first: 0, last: 3, is_flipped: false }
+  expect name_on(melody, 16) is 'D' | 'F' | 'A'
+}
+
+fn one_long_note(chords: [Chord]) -> Brief {
+  Brief { ..over(chords, [fresh(8, 60)]), motif: tones([(60, 3840)]) }
+}
+
+test "a note can't be held into a chord that it isn't in" (seed: Int) {
+  expect_lawful(Melody.grow(one_long_note([c, f]), seed))
+  expect Melody.grow(one_long_note([c, g]), seed) fails :nothing_fits(0)
+  expect Melody.grow(
+    one_long_note([Chord.major(60, 7), Chord.major(67, 1)]),
+    seed,
+  ) fails :nothing_fits(0)
+}
+
+fn two_half_notes(chords: [Chord], plan: [Part]) -> Brief {
+  Brief {
+    ..over(chords, plan),
+    motif: tones([(60, 960), (62, 960)]),
+    limits: Limits { low: 60, high: 64, max_leap: 2 },
+  }
+}
+
+test "a phrase fits the chords of its repeat too" (seed: Int) {
+  var melody = Melody.grow(two_half_notes([c, em], [fresh(4, 62), repeat(0)]), seed)
+  expect melody.phrases.all(notes => sound_of(notes) == [(64, 960), (62, 960)])
+  expect melody.regrow(0, seed) fails :no_alternative(0)
+  expect melody.regrow(1, seed) fails :no_alternative(1)
+}
+
+test "if a repeat is why nothing fits, its original is named" (seed: Int) {
+  expect Melody.grow(two_half_notes([c, g], [fresh(4, 62), repeat(0)]), seed) fails :nothing_fits(0)
+  expect_lawful(Melody.grow(two_half_notes([c, g], [fresh(4, 62)]), seed))
+}
+
+test "chords and bars that fall differently both make strong beats" (seed: Int) {
+  melody = Melody.grow(uneven_chords(), seed)
+  expect_lawful(melody)
+  expect [0, 5, 10].all(beat => name_on(melody, beat) is 'C' | 'E' | 'G')
+  expect [3, 4, 8].all(beat => name_on(melody, beat) is 'G' | 'B' | 'D')
+}
+
+test "a chord's note that's outside the scale isn't used" (seed: Int) {
+  melody = Melody.grow(over([c, Chord.major(64, 4)], [fresh(8, 60)]), seed)
+  expect_lawful(melody)
+  expect name_on(melody, 4) is 'E' | 'B'
 }
