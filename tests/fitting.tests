@@ -3,7 +3,9 @@
 import motifs { Brief, Limits, Melody, Tone, fresh }
 import ./model { ways_to_fill }
 import ./oracle { expect_lawful }
-import ./samples { Draft, OddDraft, cramped_briefs, with_plan }
+import ./samples {
+  ChordedDraft, Draft, OddDraft, cramped_briefs, cramped_briefs_over_chords, with_plan,
+}
 
 fn expect_grown_if_possible(brief: Brief, seed: Int) {
   for phrase, part in brief.plan {
@@ -30,6 +32,18 @@ test "an odd brief is refused just when a phrase has no way to be filled" (
 test "a cramped brief is refused just when a phrase has no way to be filled" {
   set_time_limit(120s)
   for seed, brief in cramped_briefs() { expect_grown_if_possible(brief, seed) }
+}
+
+test "a brief with a harmony is refused just when a phrase has no way to be filled" (
+  draft: ChordedDraft,
+  seed: Int,
+) {
+  expect_grown_if_possible(draft.brief(), seed)
+}
+
+test "a cramped brief with a harmony is refused just when a phrase has no way to be filled" {
+  set_time_limit(120s)
+  for seed, brief in cramped_briefs_over_chords() { expect_grown_if_possible(brief, seed) }
 }
 
 // The motif's leap is too large, so only one of its notes can be used, and it has to be held.

@@ -1,7 +1,7 @@
 // A slow, plain model of what NOTES.md allows, which calls none of the package's helpers but
 // `Scale.has`.
 
-import motifs { Brief, Level, Note, Ornament, Outline, Recipe, Shape }
+import motifs { Brief, Chord, Level, Note, Ornament, Outline, Recipe, Shape }
 
 // Each note's pitch and length.
 pub type Sound = List<(Int, Int)>
@@ -92,6 +92,67 @@ pub fn outline_of(brief: Brief, phrase: Int) -> Outline {
   outline
 }
 
+// The beat of the melody on which a phrase starts. For the one after the last, it's the end.
+pub fn first_beat_of(brief: Brief, phrase: Int) -> Int {
+  List.filled_by(phrase, earlier => Int(outline_of(brief, earlier).beats)).sum()
+}
+
+pub data Accompaniment { chord: Chord, starts_chord: Bool, is_strong: Bool }
+
+// Plays the chords round and round, with an entry for each of the melody's beats if there are any.
+pub fn accompaniment_of(brief: Brief) -> List<Accompaniment> {
+  harmony = brief.harmony else return []
+  total = first_beat_of(brief, brief.plan.size)
+  var played = List<Accompaniment>()
+  while harmony.chords.size > 0 and played.size < total {
+    for chord in harmony.chords {
+      for beat in 0..min(Int(chord.beats), total - played.size) {
+        is_strong = beat == 0 or played.size % harmony.beats_per_bar == 0
+        played.push(Accompaniment { chord, starts_chord: beat == 0, is_strong })
+      }
+    }
+  }
+
+  played
+}
+
+pub fn belongs_to(chord: Chord, pitch: Int) -> Bool {
+  chord.semitones.any(above => (pitch - chord.root - above) % 12 == 0)
+}
+
+// A chord that a phrase has to fit, on a beat that's counted back from the phrase's end.
+data Demand { beats_left: Int, chord: Chord }
+
+// Returns one for each strong beat, at each place where the phrase is heard.
+fn demands_on(brief: Brief, phrase: Int) -> List<Demand> {
+  played = accompaniment_of(brief)
+  var demands = List<Demand>()
+  for place in 0..brief.plan.size {
+    if played.is_empty() or first_hearing(brief, place) != phrase { continue }
+    end = first_beat_of(brief, place + 1)
+    for beat in first_beat_of(brief, place)..end {
+      if played[beat].is_strong {
+        demands.push(Demand { beats_left: end - beat, chord: played[beat].chord })
+      }
+    }
+  }
+
+  demands
+}
+
+// Whether a sound that starts this many beats before the phrase's end meets each demand during it.
+fn meets(demands: [Demand], sound: Sound, beats_left: Int) -> Bool {
+  demands.all(demand => {
+    var ticks_to_go = (beats_left - demand.beats_left) * 480
+    for (pitch, ticks) in sound {
+      if 0 <= ticks_to_go < ticks { return belongs_to(demand.chord, pitch) }
+      ticks_to_go -= ticks
+    }
+
+    true
+  })
+}
+
 // One way to fill a phrase, with the recipe of the variant that opens it.
 pub data Way { opening: Recipe, sound: Sound }
 
@@ -100,6 +161,7 @@ pub data Way { opening: Recipe, sound: Sound }
 pub fn ways_to_fill(brief: Brief, phrase: Int) -> List<Way> {
   variants = variants_of(brief)
   outline = outline_of(brief, phrase)
+  demands = demands_on(brief, phrase)
 
   // For each number of beats that's left, the sounds that can finish the phrase, by first pitch.
   var finishes = [Map<Int, List<Sound>>()].list()
@@ -108,7 +170,7 @@ pub fn ways_to_fill(brief: Brief, phrase: Int) -> List<Way> {
     for variant in variants {
       edit kept = by_pitch.get_or_insert(variant.sound[0].0, [])
       if kept.size == 2 { continue }
-      for sound in sounds_from(brief, variant, beats_left, outline.ending, finishes) {
+      for sound in sounds_from(brief, variant, beats_left, outline.ending, demands, finishes) {
         keep_two(edit kept, sound)
       }
     }
@@ -117,7 +179,7 @@ pub fn ways_to_fill(brief: Brief, phrase: Int) -> List<Way> {
   }
 
   variants.filter(variant => can_open(brief, phrase, variant)).flat_map(variant => {
-    sounds = sounds_from(brief, variant, outline.beats, outline.ending, finishes)
+    sounds = sounds_from(brief, variant, outline.beats, outline.ending, demands, finishes)
     sounds.map(sound => Way { opening: variant.recipe, sound })
   })
 }
@@ -136,6 +198,7 @@ fn sounds_from(
   variant: Variant,
   beats_left: Int,
   ending: Int,
+  demands: [Demand],
   finishes: [Map<Int, List<Sound>>],
 ) -> List<Sound> {
   var sounds = List<Sound>()
@@ -143,12 +206,14 @@ fn sounds_from(
   last_pitch = variant.sound[variant.sound.size - 1].0
   if last_pitch == ending
       and beats_left <= beats + longest_hold(brief)
-      and fitted(variant.sound, beats_left) is some(sound) {
+      and fitted(variant.sound, beats_left) is some(sound)
+      and meets(demands, sound, beats_left) {
     sounds.push(sound)
   }
 
   if beats >= beats_left or may_only_close(brief, variant.recipe) { return sounds }
   padded = fitted(variant.sound, beats) else panic("a variant fits its own beats")
+  if not meets(demands, padded, beats_left) { return sounds }
   for first_pitch, rests in finishes[beats_left - beats] {
     if sounds.size == 2 or (first_pitch - last_pitch).abs() > brief.limits.max_leap { continue }
     for rest in rests { keep_two(edit sounds, padded + rest) }

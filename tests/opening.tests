@@ -2,7 +2,9 @@
 
 import motifs { Brief, Limits, Melody, Recipe, Scale, Shape, Tone, fresh, quote }
 import ./model { Sound, first_hearing, sound_of, ways_to_fill }
-import ./samples { Draft, OddDraft, cramped_briefs, song, with_plan }
+import ./samples {
+  ChordedDraft, Draft, OddDraft, cramped_briefs, cramped_briefs_over_chords, song, with_plan,
+}
 
 // Whether a phrase may open with this recipe: the first with the motif as it was given, and a
 // quotation with the shape that its source now opens with.
@@ -58,6 +60,16 @@ test "phrases open as they should in an odd brief" (draft: OddDraft, seed: Int, 
 test "phrases open as they should in a cramped brief" {
   set_time_limit(120s)
   for seed, brief in cramped_briefs() { expect_due_openings(brief, seed, [1, 0, 1, 0]) }
+}
+
+test "phrases open as they should over a harmony" (draft: ChordedDraft, seed: Int, picks: Picks) {
+  brief = draft.brief()
+  expect_due_openings(brief, seed, picks.map(pick => Int(pick) % brief.plan.size))
+}
+
+test "phrases open as they should in a cramped brief over a harmony" {
+  set_time_limit(120s)
+  for seed, brief in cramped_briefs_over_chords() { expect_due_openings(brief, seed, [1, 0, 1, 0]) }
 }
 
 test "a regrown melody still opens with the motif as it was given" {

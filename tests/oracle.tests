@@ -1,6 +1,6 @@
 // Judges a melody by the words of SPEC.md, without the package's own helpers.
 
-import motifs { Brief, Melody, Note }
+import motifs { Brief, Chord, HeardChord, Melody, Note }
 import ./model { outline_of, sound_of }
 
 pub fn expect_lawful(melody: Melody) {
@@ -36,6 +36,27 @@ pub fn expect_lawful(melody: Melody) {
   expect_true_ancestry(melody)
   expect_made_of_variants(melody)
   expect_curves_loudness(melody)
+  expect_accompanied(melody)
+}
+
+// The chords come back as they're played, and the note that's heard on a strong beat is in its
+// chord.
+fn expect_accompanied(melody: Melody) {
+  notes = melody.notes()
+  var chords = List<HeardChord>(), sounding = 0
+  for beat, played in model.accompaniment_of(melody.brief) {
+    while notes[sounding].start + notes[sounding].ticks <= beat * 480 { sounding += 1 }
+
+    expect not played.is_strong or model.belongs_to(played.chord, notes[sounding].pitch)
+    if played.starts_chord {
+      Chord { root, semitones, .. } = played.chord
+      chords.push(HeardChord { start: beat * 480, ticks: 0, root, semitones })
+    }
+
+    chords[chords.size - 1].ticks += 480
+  }
+
+  expect melody.chords() == chords
 }
 
 // A note is as loud as the curve on the beat where it's first heard, and is accented if it begins a

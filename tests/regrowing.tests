@@ -1,7 +1,9 @@
 import motifs { Brief, EditError, Limits, Melody, Tone, fresh, quote, repeat }
 import ./model { Sound, first_hearing, sound_of, ways_to_fill }
 import ./oracle { expect_lawful }
-import ./samples { Draft, OddDraft, cramped_briefs, with_plan }
+import ./samples {
+  ChordedDraft, Draft, OddDraft, cramped_briefs, cramped_briefs_over_chords, with_plan,
+}
 
 // Phrases 2 and 3 come from phrase 1, phrases 5 and 6 from 3, and phrase 4 from 0.
 fn family() -> Melody {
@@ -94,8 +96,17 @@ test "a phrase with no alternative is refused, and nothing changes" {
 
 test "in a cramped brief, a regrowth is refused just when nothing else fits" {
   set_time_limit(120s)
+  expect_true_refusals(cramped_briefs())
+}
+
+test "in a cramped brief over a harmony, a regrowth is refused just when nothing else fits" {
+  set_time_limit(120s)
+  expect_true_refusals(cramped_briefs_over_chords())
+}
+
+fn expect_true_refusals(briefs: [Brief]) {
   var refusals = 0, successes = 0
-  for seed, brief in cramped_briefs() {
+  for seed, brief in briefs {
     var melody = Melody.grow(brief, seed) catch :nothing_fits(_) { continue }
     for phrase in [0, 0, 1, 1] {
       before = copy melody
@@ -160,6 +171,13 @@ test "locks and regrowths do what a plain model says" (draft: Draft, steps: Step
 
 test "locks and regrowths do what a plain model says in an odd brief" (
   draft: OddDraft,
+  steps: Steps,
+) {
+  expect_models_steps(draft.brief(), steps)
+}
+
+test "locks and regrowths do what a plain model says over a harmony" (
+  draft: ChordedDraft,
   steps: Steps,
 ) {
   expect_models_steps(draft.brief(), steps)

@@ -1,6 +1,8 @@
 // Briefs for the tests to grow.
 
-import motifs { Brief, Level, Limits, Part, Pitch, Scale, Ticks, Tone, fresh, quote, repeat }
+import motifs {
+  Brief, Chord, Harmony, Level, Limits, Part, Pitch, Scale, Ticks, Tone, fresh, quote, repeat,
+}
 
 // C, D, E, G and E, over four beats in C major.
 pub fn with_plan(plan: [Part]) -> Brief {
@@ -42,6 +44,27 @@ pub fn cramped_briefs() -> List<Brief> {
         }
       }
     }
+  }
+
+  briefs
+}
+
+// Each cramped brief over a harmony. Every other one has a repeat, which falls elsewhere in it.
+pub fn cramped_briefs_over_chords() -> List<Brief> {
+  c_and_d = Chord { root: 60, semitones: [0, 2], beats: 1 }
+  harmonies = [
+    Harmony { beats_per_bar: 4, chords: [Chord.major(60, 4)] },
+    Harmony { beats_per_bar: 3, chords: [Chord.major(60, 2), Chord.major(67, 3)] },
+    Harmony { beats_per_bar: 2, chords: [Chord.minor(69, 3), c_and_d, Chord.minor(62, 2)] },
+    Harmony { beats_per_bar: 1, chords: [c_and_d] },
+    Harmony { beats_per_bar: 5, chords: [c_and_d, Chord.major(65, 6)] },
+    Harmony { beats_per_bar: 4, chords: [Chord.minor(62, 1), Chord.major(60, 7)] },
+    Harmony { beats_per_bar: 3, chords: [Chord { ..c_and_d, beats: 2 }, Chord.major(60, 2)] },
+  ]
+  var briefs = cramped_briefs()
+  for i, edit brief in briefs {
+    brief.harmony = harmonies[i % harmonies.size]
+    if i % 2 == 1 { brief.plan.push(repeat(i / 2 % 2)) }
   }
 
   briefs
@@ -139,4 +162,34 @@ pub fn OddDraft.brief(self) -> Brief {
 
   motif = @tones.map(((degree, ticks)) => Tone { pitch: pitches[degree % pitches.size], ticks })
   Brief { motif, scale, limits, plan, intensity: @intensity }
+}
+
+// The makings of either kind of brief, over any bars and chords that pass its check.
+type AnyDraft = plain(Draft) | odd(OddDraft)
+
+type ChordDraft {
+  beats: Small,
+  root: Pitch,
+  rung: Small,
+  others: List<Semitones> where it.size <= 9,
+}
+
+pub type ChordedDraft { draft: AnyDraft, bar: Small, chords: List<ChordDraft> where it.size <= 4 }
+
+pub fn ChordedDraft.brief(self) -> Brief {
+  brief = match @draft {
+    :plain(draft) => draft.brief()
+    :odd(draft) => draft.brief()
+  }
+
+  // Each chord has one of the scale's notes, and any others.
+  octave = List.filled_by(12, pitch => Pitch(pitch)).filter(pitch => brief.scale.has(pitch))
+  chords = @chords.map(chord => Chord {
+    root: chord.root,
+    semitones: chord.others.map(above => Int(above))
+      + [octave[chord.rung % octave.size] - chord.root],
+    beats: chord.beats + 1,
+  })
+
+  Brief { ..brief, harmony: Harmony { beats_per_bar: @bar + 1, chords } }
 }
