@@ -194,6 +194,9 @@ pub fn Melody.notes(self) -> List<Note> {
   // Nothing has been cut or divided into a note that's too short to hear.
   claim promises.can_be_heard(@brief, result)
 
+  // The note that's heard on a strong beat belongs to the chord.
+  claim promises.fits_chords(@brief, result, 0)
+
   // Every phrase ends on time, and on the note that was asked for.
   claim every i in 0..@phrases.size {
     result.get(notes_before(@phrases, i + 1) - 1) is some(last)
@@ -204,6 +207,7 @@ pub fn Melody.notes(self) -> List<Note> {
   var timed = List<Note>(), phrase_start = 0
   for number, phrase in @phrases {
     invariant phrase_start == start_of(@brief.plan, number)
+    invariant phrase_start == promises.ticks_before(@phrases, number)
     invariant timed.size == notes_before(@phrases, number)
     invariant every i in 0..number {
       promises.has_phrase(timed, notes_before(@phrases, i), @phrases[i], start_of(@brief.plan, i))

@@ -1,8 +1,11 @@
 // The terms in which the claims state a melody's rules. None of this is compiled.
 
 import ./brief { Brief, Part }
+import ./chart
+import ./harmony { Harmony }
 import ./note { Note }
 import ./reach
+import ./scale
 import ./variants
 
 // Whether every phrase keeps to the brief, apart from a repeat's being identical to its source.
@@ -13,6 +16,7 @@ pub spec fn meets_brief(wanted: Brief, phrases: [List<Note>]) -> Bool {
     and (every i in 1..phrases.size {
       is_small_leap(wanted, phrases[i - 1][phrases[i - 1].size - 1], phrases[i][0])
     })
+    and (every i, notes in phrases { fits_chords(wanted, notes, ticks_before(phrases, i)) })
     and every i, part in wanted.plan {
       if part is :grown(outline) {
         fills(phrases[i], outline.beats * 480)
@@ -52,6 +56,29 @@ pub spec fn can_be_heard(wanted: Brief, notes: [Note]) -> Bool {
   }
 }
 
+// Whether the notes belong to the chord of each strong beat that they sound on, if they're played
+// `delay` ticks into the melody.
+pub spec fn fits_chords(wanted: Brief, notes: [Note], delay: Int) -> Bool {
+  if wanted.harmony is some(given) {
+    every each in notes { can_sound(given, each.pitch, delay + each.start, each.ticks) }
+  }
+}
+
+// A note sounds on each beat that begins while it lasts, whether it's struck there or held into it.
+pub spec fn can_sound(given: Harmony, pitch: Int, start: Int, ticks: Int) -> Bool {
+  every beat_number: Int {
+    if start <= beat_number * 480 < start + ticks { suits_beat(given, pitch, beat_number) }
+  }
+}
+
+pub spec fn suits_beat(given: Harmony, pitch: Int, beat_number: Int) -> Bool {
+  every i, chord in given.chords {
+    if chart.is_played_on(given.chords, i, beat_number) and chart.is_strong(given, i, beat_number) {
+      scale.is_listed(chord.root, chord.semitones, pitch)
+    }
+  }
+}
+
 // Whether each note has the pitch that its ancestry leads to from the motif.
 pub spec fn come_from_motif(wanted: Brief, notes: [Note]) -> Bool {
   every each in notes {
@@ -78,6 +105,15 @@ pub spec fn is_ending_of(plan: [Part], phrase: Int, pitch: Int) -> Bool {
 // The tick on which the plan has a phrase start. For the one after the last, it's the melody's end.
 pub spec fn start_of(plan: [Part], phrase: Int) -> Int {
   if phrase <= 0 { 0 } else { start_of(plan, phrase - 1) + length_of(plan, phrase - 1) }
+}
+
+// The ticks that are played before a phrase.
+pub spec fn ticks_before(phrases: [List<Note>], phrase: Int) -> Int {
+  if 0 < phrase <= phrases.size {
+    ticks_before(phrases, phrase - 1) + end_of(phrases[phrase - 1])
+  } else {
+    0
+  }
 }
 
 // The number of notes that are played before a phrase.
