@@ -14,8 +14,9 @@ pub type Backing {
   totals: List<Totals>,  // Up to each beat of the phrase, and up to its end.
 }
 
-// The beats that a pitch would sound on while it's outside their chord.
-pub data Clashes { strong: Int = 0 }
+// The beats that a pitch would sound on while it's outside their chord. A beat that isn't strong
+// is `middle` if its bar is half over during it, or as it begins.
+pub data Clashes { strong: Int = 0, middle: Int = 0, other: Int = 0 }
 
 // `clashes` has an entry for each of an octave's pitches, from C up.
 data Totals { bar_lines: Int = 0, clashes: [Clashes; 12] = [Clashes {}; 12] }
@@ -39,12 +40,19 @@ pub fn Backing.new(chart: Chart, heard_at: [Int], beats: Beats) -> Backing {
 }
 
 fn Totals.add_beat(edit self, chart: Chart, beat_number: Int) {
-  if beat_number % chart.given.beats_per_bar == 0 { @bar_lines += 1 }
+  into_bar = beat_number % chart.given.beats_per_bar
+  if into_bar == 0 { @bar_lines += 1 }
 
   footing = chart.on(beat_number) else return
   for pitch in 0..12 {
     if chart.given.chords[footing.chord].has(pitch) { continue }
-    if footing.is_strong { @clashes[pitch].strong += 1 }
+    if footing.is_strong {
+      @clashes[pitch].strong += 1
+    } else if into_bar == chart.given.beats_per_bar / 2 {
+      @clashes[pitch].middle += 1
+    } else {
+      @clashes[pitch].other += 1
+    }
   }
 }
 
@@ -64,5 +72,9 @@ pub fn Backing.bar_lines_between(self, start: Int, end: Int) -> Int {
 pub fn Backing.clashes(self, pitch: Pitch, start: Int, end: Int) -> Clashes {
   before = @totals[start.ceil_div(beat)].clashes[pitch % 12]
   after = @totals[end.ceil_div(beat)].clashes[pitch % 12]
-  Clashes { strong: after.strong - before.strong }
+  Clashes {
+    strong: after.strong - before.strong,
+    middle: after.middle - before.middle,
+    other: after.other - before.other,
+  }
 }

@@ -31,12 +31,16 @@ pub fn Figure.middle(self) -> Int { @start + @beats / 2 }
 pub fn Figure.end(self) -> Int { @start + @beats }
 pub fn Figure.last_note_ticks(self) -> Int { @beats * beat - @variant.last_note().start }
 
+pub fn Figure.ticks_of(self, note_number: Size) -> Int {
+  is_last = note_number == @variant.notes.size - 1
+  if is_last { @last_note_ticks() } else { @variant.notes[note_number].ticks }
+}
+
 // The clashes of one of the figure's notes, for as long as it sounds here.
 pub fn Figure.clashes(self, note_number: Size, backing: Backing) -> Clashes {
   mine = @variant.notes[note_number]
   start = @start * beat + mine.start
-  ticks = if note_number == @variant.notes.size - 1 { @last_note_ticks() } else { mine.ticks }
-  backing.clashes(mine.pitch, start, start + ticks)
+  backing.clashes(mine.pitch, start, start + @ticks_of(note_number))
 }
 
 // Whether a phrase already has just this figure's pitches and rhythm in this place. Recipes can't

@@ -85,7 +85,7 @@ pub Taste is Costs {
     each_beat =
       @of_shape(figure) + @of_ornament(figure) + @of_register(figure) + @of_staleness(figure)
     once = @of_opening(figure) + @of_straying(figure) + @of_meter(figure) + @of_close(figure)
-    figure.beats * each_beat + once
+    figure.beats * each_beat + once + @of_clashes(figure)
   }
 
   // A phrase's ending is often far from the register that the next one aims for, so this join needs
@@ -195,6 +195,20 @@ fn Taste.of_straddling(self, figure: Figure) -> Int {
 
   into_bar = figure.start % @material.motif_beats
   if into_bar > 0 and into_bar + figure.beats > @material.motif_beats { 50 } else { 0 }
+}
+
+// Between the strong beats, a note outside the chord is most noticed if it's long, or in the middle
+// of a bar. Taking the mean of the hearings keeps a phrase's repeats from outweighing all else.
+fn Taste.of_clashes(self, figure: Figure) -> Int {
+  backing = @setting.backing else return 0
+  var cost = 0
+  for i in 0..figure.variant.notes.size {
+    clashes = figure.clashes(i, backing)
+    cost += (45 * clashes.middle + 15 * clashes.other)
+      * if figure.ticks_of(i) > beat { 2 } else { 1 }
+  }
+
+  cost / backing.hearings
 }
 
 // The last note should be long enough to sound like an ending, and not so long that the tune

@@ -1,5 +1,7 @@
 // These say which of two choices is preferred, and leave the weights free to be tuned.
 
+import ./chart { Chart }
+import ./harmony { Chord, Harmony }
 import ./tests/samples { song }
 import ./variants { Shape, VariantNote }
 
@@ -58,4 +60,33 @@ test "more often than not, a later phrase would rather open upside down" {
 
   expect leanings.count(leaning => leaning > 0) > leanings.size / 2
   expect leanings.any(leaning => leaning < 0)
+}
+
+// What it costs to hold one pitch from the beat `start`, in a phrase that's played over a C chord.
+fn clash_cost(pitch: Pitch, start: Int, beats: Int, bar: Int = 4, heard_at: [Int] = [0]) -> Int {
+  chart = Chart.new(Harmony { beats_per_bar: bar, chords: [Chord.major(60, bar)] })
+  backing = Backing.new(chart, heard_at, 8)
+  material = sample_material()
+  levels = List<Level>.filled(8, 40)
+  note = VariantNote { start: 0, ticks: beat, pitch, motif_note: 0, detour: 0 }
+  variant = Variant { recipe: Recipe { shape: whole, shift: 0 }, notes: [note] }
+  Taste.new(material, Setting { ..steady(levels), backing }, 1)
+    .of_clashes(Figure { variant, start, beats })
+}
+
+test "a note outside the chord is disliked, and most of all in the middle of a bar" {
+  (bar, middle) = each((3, 1), (4, 2), (5, 2), (6, 3))
+  for start in 1..bar {
+    expect clash_cost(64, start, 1, bar) == 0 and clash_cost(62, start, 1, bar) > 0
+    expect start == middle or clash_cost(62, start, 1, bar) < clash_cost(62, middle, 1, bar)
+  }
+}
+
+test "a long note outside the chord is worse than short ones on the same beats" {
+  expect clash_cost(62, 1, 2) > clash_cost(62, 1, 1) + clash_cost(62, 2, 1)
+}
+
+test "each hearing of a phrase counts alike, and more of them don't count for more" {
+  expect clash_cost(62, 1, 1, heard_at: [0, 8, 16]) == clash_cost(62, 1, 1)
+  expect clash_cost(62, 1, 1) < clash_cost(62, 1, 1, heard_at: [0, 9]) < clash_cost(62, 2, 1)
 }

@@ -101,6 +101,16 @@ test "every bar opens on a note of its chord, grown or regrown" (seed: Int, next
   expect bars_in_chord(melody, 0) == 16
 }
 
+test "most bars have a note of their chord in the middle too, and on the beats between" {
+  set_time_limit(120s)
+  melodies = List.filled_by(100, seed => Melody.grow(sixteen_bars(), seed))
+
+  // The strong beats alone would give each of these less than three bars in four.
+  for beat in 1..=3 {
+    expect 4 * melodies.sum(melody => bars_in_chord(melody, beat)) >= 3 * 16 * melodies.size
+  }
+}
+
 test "a quotation is shifted to fit its own chord" (seed: Int) {
   brief = over([c, am, f, g, dm, f, g, c], [fresh(16, 62), quote(0, 16, 60)])
   melody = Melody.grow(brief, seed)
