@@ -1,7 +1,7 @@
-// A program that uses the package. It grows a tune, and prints it with each figure's ancestry. Then
-// it regrows the opening, while a lock keeps the phrase that quotes it.
+// A program that uses the package. It grows a tune, and prints it with its chords and each figure's
+// ancestry. Then it regrows the opening, while a lock keeps the phrase that quotes it.
 
-import motifs { Brief, Limits, Melody, Scale, Tone, beat, fresh, quote, repeat }
+import motifs { Brief, Chord, Harmony, Limits, Melody, Scale, Tone, beat, fresh, quote, repeat }
 import ./roll
 
 fn tune() -> Brief {
@@ -23,7 +23,19 @@ fn tune() -> Brief {
       repeat(1),
     ],
     intensity: [10, 30, 75, 100, 30],
+    harmony: Harmony { beats_per_bar: 4, chords: chords() },
   }
+}
+
+// Four bars for each phrase.
+fn chords() -> List<Chord> {
+  c = Chord.major(48, beats: 4)
+  dm = Chord.minor(50, beats: 4)
+  f = Chord.major(53, beats: 4)
+  g = Chord.major(55, beats: 4)
+  am = Chord.minor(57, beats: 4)
+  phrases = [[c, am, f, g], [c, f, g, c], [am, f, dm, g], [f, c, dm, g], [c, f, g, c]]
+  phrases.flat_map(bars => bars.list())
 }
 
 fn main() -> u8 {
@@ -33,11 +45,13 @@ fn main() -> u8 {
   }
 
   var melody = Melody.grow(tune(), seed)
-  for number, notes in melody.phrases { Console.print("Phrase {number}\n{roll.drawn(notes)}") }
+  for number in 0..melody.phrases.size {
+    Console.print("Phrase {number}\n{roll.drawn(melody, number)}")
+  }
 
   melody.lock(1)
   for number in melody.regrow(0, seed) {
-    Console.print("Phrase {number}, regrown\n{roll.drawn(melody.phrases[number])}")
+    Console.print("Phrase {number}, regrown\n{roll.drawn(melody, number)}")
   }
 
   0
