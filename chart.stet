@@ -1,6 +1,6 @@
 // Finds the chord on any beat of a melody, and says whether that beat is strong.
 
-import ./harmony { Chord, Harmony }
+import ./harmony { Chord, Harmony, HeardChord, are_heard }
 
 // `starts` has the beat on which each chord is first heard, and then that on which the list starts
 // again.
@@ -68,4 +68,34 @@ spec fn beats_before(chords: [Chord], number: Int) -> Int {
   } else {
     0
   }
+}
+
+// The chords that are listed for playing are the ones that the chart finds, on the same beats.
+pub proof fn is_as_heard(heard: [HeardChord], chords: [Chord], end: Int, i: Int, beat_number: Int) {
+  require are_heard(heard, chords, end) and 0 <= i < heard.size
+  require heard[i].start <= beat_number * 480 < heard[i].start + heard[i].ticks
+  claim is_played_on(chords, i % chords.size, beat_number)
+  claim beats_into(chords, i % chords.size, beat_number) * 480 == beat_number * 480 - heard[i].start
+
+  starts_on_time(heard, chords, end, i)
+  is_in_order(chords, i % chords.size + 1, chords.size)
+}
+
+proof fn starts_on_time(heard: [HeardChord], chords: [Chord], end: Int, i: Int) {
+  require are_heard(heard, chords, end) and 0 <= i < heard.size
+  decreases i
+
+  spec rounds = i / chords.size
+  claim heard[i].start
+    == 480 * (rounds * beats_before(chords, chords.size) + beats_before(chords, i % chords.size))
+
+  if i > 0 { starts_on_time(heard, chords, end, i - 1) }
+}
+
+proof fn is_in_order(chords: [Chord], earlier: Int, later: Int) {
+  require 0 <= earlier <= later <= chords.size
+  decreases later
+  claim beats_before(chords, earlier) <= beats_before(chords, later)
+
+  if earlier < later { is_in_order(chords, earlier, later - 1) }
 }

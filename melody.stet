@@ -1,12 +1,14 @@
 // A finished melody.
 
 import ./brief { Brief, BriefError, Outline, has_mistake, refers_backward }
+import ./chart
 import ./grower { Grower }
-import ./harmony { HeardChord, are_heard }
+import ./harmony { Harmony, HeardChord, are_heard }
 import ./note { Note }
 import ./promises { notes_before, start_of }
 import ./reach
 import ./rules
+import ./scale
 import ./taste { Quoted }
 
 // `phrases` has the notes of each phrase in the plan, timed from that phrase's own start.
@@ -257,6 +259,24 @@ pub fn Melody.chords(self) -> List<HeardChord> {
   }
 
   given.heard_until(end)
+}
+
+// If you play `notes()` over `chords()`, they never clash as a bar or a chord begins.
+pub proof fn never_clashes(melody: Melody, given: Harmony, i: Size, each: Note, beat_number: Int) {
+  require melody.brief.harmony == given
+  require i < melody.chords().size and melody.notes().has(each)
+
+  spec heard = melody.chords()[i]
+  spec tick = beat_number * 480
+
+  require heard.start <= tick < heard.start + heard.ticks
+  require each.start <= tick < each.start + each.ticks
+  require tick == heard.start or beat_number % given.beats_per_bar == 0
+
+  claim scale.is_listed(heard.root, heard.semitones, each.pitch)
+
+  spec end = start_of(melody.brief.plan, melody.phrases.size)
+  chart.is_as_heard(melody.chords(), given.chords, end, i, beat_number)
 }
 
 // A repeat has the length and the ending of its original, since it's identical to it.
