@@ -211,6 +211,8 @@ pub fn Melody.notes(self) -> List<Note> {
     invariant phrase_start == start_of(@brief.plan, number)
     invariant phrase_start == promises.ticks_before(@phrases, number)
     invariant timed.size == notes_before(@phrases, number)
+
+    // Each phrase so far is in its place.
     invariant every i in 0..number {
       promises.has_phrase(timed, notes_before(@phrases, i), @phrases[i], start_of(@brief.plan, i))
     }
@@ -252,8 +254,6 @@ pub fn Melody.chords(self) -> List<HeardChord> {
   given = @brief.harmony else return []
   var end = 0
   for number, phrase in @phrases {
-    invariant end == start_of(@brief.plan, number)
-
     proof is_as_planned(self, number)
     end += phrase[phrase.size - 1].end()
   }

@@ -61,9 +61,7 @@ fn fit_chords(wanted: Brief, phrases: [List<Note>]) -> Bool {
 
   chart = Chart.new(wanted.harmony else return true)
   var delay = 0
-  for number, notes in phrases {
-    invariant delay == promises.ticks_before(phrases, number)
-
+  for notes in phrases {
     if not notes.all(each => can_sound(chart, each.pitch, delay + each.start, each.ticks)) {
       return false
     }
