@@ -1,4 +1,7 @@
-import motifs { Brief, Limits, Melody, Part, Pitch, Scale, Ticks, Tone, fresh, quote, repeat }
+import motifs {
+  Beats, Brief, Chord, Harmony, Limits, Melody, Part, Pitch, Scale, Ticks, Tone, fresh, quote,
+  repeat,
+}
 import ./oracle { expect_lawful }
 import ./samples { with_plan }
 
@@ -17,6 +20,26 @@ test "a long chain of quotations grows, and is regrown from its head" {
 test "a long phrase is filled" {
   set_time_limit(120s)
   expect_lawful(Melody.grow(with_plan([fresh(1001, 60)]), 1))
+}
+
+test "a phrase is repeated at every place in a long list of chords" {
+  set_time_limit(120s)
+  chords =
+    List.filled_by(1001, i => if i % 2 == 0 { Chord.major(60, 3) } else { Chord.minor(69, 2) })
+  plan = [fresh(7, 60)].list() + List.filled(400, repeat(0))
+  harmony = Harmony { beats_per_bar: 4, chords }
+
+  // Only C and E are in both chords, and any beat may be strong.
+  motif = [Tone { pitch: 60, ticks: 480 }, Tone { pitch: 64, ticks: 480 }]
+  var melody = Melody.grow(Brief { ..with_plan(plan), motif, harmony }, 1)
+  expect melody.regrow(400, 2).size == 401
+  expect_lawful(melody)
+}
+
+test "bars and chords of the shortest and the longest length" {
+  beats_per_bar: Beats = each(1, 559_240)
+  harmony = Harmony { beats_per_bar, chords: [Chord.major(each(0, 120), each(1, 559_240))] }
+  expect_lawful(Melody.grow(Brief { ..with_plan([fresh(9, 60), repeat(0)]), harmony }, 1))
 }
 
 test "notes of the shortest and the longest length, at either end of MIDI's range" {
