@@ -35,19 +35,20 @@
 - A note's velocity follows the curve on the beat where it starts, from 44 at level 0 to 110 at
   level 100. Without a harmony, the first note of each variant gets 8 more. With one, each note
   that's struck just as a bar begins does.
-- A repeat keeps the intensity and the accents of its first hearing, wherever its own bar lines fall.
+- A repeat keeps the intensity and the accents of its first hearing, wherever its own bar lines
+  fall.
 - A note, a phrase, a chord or a bar lasts at most 2^28 - 1 ticks (559,240 beats), the longest wait
   in a MIDI file.
 - A phrase may repeat or quote only an earlier one. An empty plan gives an empty melody.
 - `nothing_fits` and `no_alternative` are given just when there's no way, whatever the seed.
 - A seed needn't give the same melody in a later version, so a program that has to keep a melody
   should save its notes.
-- `nothing_fits` names a repeat's original if that has no way to join on, or to fit the chords, where
-  it's repeated.
+- `nothing_fits` names a repeat's original if that has no way to join on, or to fit the chords,
+  where it's repeated.
 - The melody opens with the motif as given, whenever the first phrase has a way to that fits any
   harmony. Its last note may be held or cut, like any variant's, even if another would fit after it.
-- A phrase prefers to start a step from the note before it, wherever it's heard. The melody's opening
-  comes before that, and so as a rule does a quotation's starting on its source's pitch.
+- A phrase prefers to start a step from the note before it, wherever it's heard. The melody's
+  opening comes before that, and so as a rule does a quotation's starting on its source's pitch.
 - A quotation opens with the same part of the motif as its source, the same way up, whenever it has
   a way to that fits any harmony, and prefers to follow it for half its length. It may be shifted or
   decorated anew. If there's no way, it's still grown, and its notes' ancestry claims no quotation
@@ -64,15 +65,16 @@
   chords starts again when it runs out. With no chords, only the bars apply.
 - A chord's notes are just the listed semitones above its root, in every octave, so the root is one
   only if it's listed. The melody doesn't use those that are outside the scale.
-- A chord with no note in the scale is a mistake in the brief, even if the melody ends before it. The
-  first such chord is named, by its number in the list.
-- The strong beats are the first of each bar, and each on which a chord starts, even if it's the same
-  chord again. The note that counts is the one that sounds as the beat begins, struck or held,
+- A chord with no note in the scale is a mistake in the brief, even if the melody ends before it.
+  The first such chord is named, by its number in the list.
+- The strong beats are the first of each bar, and each on which a chord starts, even if it's the
+  same chord again. The note that counts is the one that sounds as the beat begins, struck or held,
   whether it's the motif's, an ornament or an ending.
 - A phrase has to fit the strong beats at every place where it's heard.
 - Other beats prefer the chord's notes, above all for a note that's longer than a beat, and in the
   middle of a bar: the third beat of four or five, or the second of three.
-- Variants prefer to keep within the harmony's bars. Without a harmony, a bar is as long as the motif.
+- Variants prefer to keep within the harmony's bars. Without a harmony, a bar is as long as the
+  motif.
 - A repeated phrase weighs the bars and the chords of all its hearings alike.
-- A melody's chords come back in order, one for each time that a chord starts, and the last is cut at
-  the melody's end. With no chords, or no harmony, there are none.
+- A melody's chords come back in order, one for each time that a chord starts, and the last is cut
+  at the melody's end. With no chords, or no harmony, there are none.

@@ -3,13 +3,14 @@
 A Stet package that grows a melody from a few notes. You bring a motif, a scale, a plan of phrases
 and a curve of intensity. It shifts, flips, shortens and decorates the motif, chooses variants that
 join smoothly and end on the notes that you asked for, and returns timed notes that know where they
-came from. You can then regrow one phrase, along with everything that repeats or quotes it.
+came from. Give it your bars and chords too, and it fits the melody to them. You can then regrow one
+phrase, along with everything that repeats or quotes it.
 
 ## Using it
 Add it with `stet add PATH_TO_THIS_FOLDER music/motifs`. Then:
 
 ```stet
-import music/motifs { Brief, Limits, Melody, Scale, Tone, beat, fresh, quote, repeat }
+import music/motifs { Brief, Chord, Harmony, Limits, Melody, Scale, Tone, beat, fresh, quote, repeat }
 
 fn main() {
   brief = Brief {
@@ -24,10 +25,21 @@ fn main() {
     plan: [
       fresh(beats: 16, ending: 62),
       quote(0, beats: 16, ending: 60),
-      fresh(beats: 8, ending: 67),
+      fresh(beats: 16, ending: 67),
       repeat(1),
     ],
     intensity: [10, 40, 90, 20],
+    harmony: Harmony {
+      beats_per_bar: 4,
+      chords: [
+        Chord.major(48, beats: 8),
+        Chord.minor(57, beats: 4),
+        Chord.major(55, beats: 4),
+        Chord.major(53, beats: 8),
+        Chord.major(55, beats: 4),
+        Chord.major(48, beats: 4),
+      ],
+    },
   }
 
   var melody = Melody.grow(brief, seed: 1)
@@ -36,11 +48,15 @@ fn main() {
   for note in melody.notes() {
     Console.print("{note.start} {note.ticks} {note.pitch} {note.velocity}")
   }
+
+  for chord in melody.chords() {
+    Console.print("{chord.start} {chord.ticks} {chord.semitones.map(above => chord.root + above)}")
+  }
 }
 ```
 
-Pitches are MIDI note numbers, so middle C is 60. Times are in ticks, and a `beat` has 480. Phrases
-and the motif's notes are numbered from 0.
+Pitches are MIDI note numbers, so middle C is 60. Times are in ticks, and a `beat` has 480. Phrases,
+chords and the motif's notes are numbered from 0.
 
 | In a brief | What it is |
 |-|-|
@@ -49,38 +65,47 @@ and the motif's notes are numbered from 0.
 | `limits` | The lowest and highest pitch, and the most semitones from one note to the next. |
 | `plan` | `fresh` grows a phrase from the motif. `quote` starts out as an earlier phrase did, and finds its own way to its ending. `repeat` is identical to an earlier phrase. |
 | `intensity` | Levels from 0 to 100, spread evenly over the melody. Higher ones make it higher, busier and louder. If it's left out, it's a steady 40. |
+| `harmony` | The beats in a bar, and any chords, which go round until the melody ends. A chord is `Chord.major(root, beats)`, `Chord.minor(root, beats)` or any other, as in `Chord { root: 55, semitones: [0, 4, 7, 10], beats: 2 }`. Whenever a bar or a chord starts, the note that's sounding is one of the chord's. It may be left out. |
 
 | Call | What it does |
 |-|-|
 | `Melody.grow(brief, seed)` | Returns a melody, or fails with a `BriefError` that names the mistake or the phrase that nothing fits. |
 | `melody.notes()` | Returns every note, timed from the start of the melody. |
+| `melody.chords()` | Returns the chords as they're heard, each with its `start` and `ticks`, its `root`, and its notes as `semitones` above that. |
 | `melody.phrases[i]` | Has one phrase's notes, timed from that phrase's start. |
 | `melody.regrow(i, seed)` | Makes phrase `i` sound different, grows its repeats and quotations again, and returns the numbers of all those phrases. It fails with an `EditError` if the phrase is locked or nothing else fits. |
 | `melody.lock(i)`, `unlock(i)` | Keeps a phrase as it is, or lets it change again. |
+
+A repeated phrase has to fit the chords at every place where it's heard. So if `nothing_fits` names a
+phrase that seems to have room, see whether its repeat falls on other chords.
 
 A note's `ancestry` gives the motif's note that it comes from, the recipe of its variant (which
 notes were kept, the flip, the ornament and the shift), the phrase that it was grown in, and the
 phrase that it was quoted from, if any. NOTES.md has the finer rules.
 
-demo/main.stet draws a tune as a piano roll, with each variant's recipe. Build it with
-`stet build demo/main.stet -o tmp/demo`, and run `tmp/demo`, or `tmp/demo 7` for another seed.
+demo/main.stet draws a tune as a piano roll, with its chords and each variant's recipe. Build it
+with `stet build demo/main.stet -o tmp/demo`, and run `tmp/demo`, or `tmp/demo 7` for another seed.
 
 With a five-note motif and a range of two octaves, a 16-beat phrase takes about a millisecond. Longer
 motifs and wider limits take more: with all 128 pitches and no limit on leaps, it's a third of a
 second. Time and memory grow with the square of the motif's length, so keep it short: 100 notes take
-a tenth of a second, but 1,000 take ten seconds and 7 GB.
+a tenth of a second, but 1,000 take ten seconds and 7 GB. A harmony adds little to the time.
 
 ## How sure it is
 **Checked at run time,** each time a melody is grown or regrown: every phrase fills its beats
 exactly and ends on its note, every note is in the scale and the range, no leap is too large, within
-a phrase or between two, and no note is shorter than both a sixteenth and the motif's note that its
-ancestry names. It's proved that the check accepts just the melodies that keep those rules, and that
-no melody skips it. That the search keeps them isn't proved, so a bug there would be a panic.
+a phrase or between two, no note is shorter than both a sixteenth and the motif's note that its
+ancestry names, and the note that's sounding whenever a bar or a chord starts belongs to the chord.
+It's proved that the check accepts just the melodies that keep those rules, and that no melody skips
+it. That the search keeps them isn't proved, so a bug there would be a panic.
 
 **Proved,** for every call that returns:
 - `notes()` has just the phrases' notes, in order, with each phrase starting when the plan says.
   What you play therefore keeps all of the rules above, from tick 0 to the plan's end with no gap or
   overlap, in repeats too.
+- `chords()` has just the harmony's chords, round and round from tick 0 with no gap, and the last is
+  cut at the melody's end. It's empty if there are none. They're the chords that the check used, so
+  `notes()` played over them never clashes as a bar or a chord starts.
 - A repeat is identical to its source, however often either is regrown.
 - Every note has the pitch that its ancestry gives: that of a motif's note which its variant kept,
   after the flip, the shift and the detour. A variant with no ornament has no detours. That a
@@ -101,16 +126,18 @@ no melody skips it. That the search keeps them isn't proved, so a bug there woul
 The compiler also makes sure that growing and regrowing use no clock, file or outside randomness.
 
 **Tested against a plain model** (tests/model.tests), on generated briefs and on some 500 cramped
-ones:
+ones, with and without a harmony:
 - `nothing_fits` and `no_alternative` are given just when there's no way, and a regrown phrase
   sounds different.
 - The melody opens with the motif, and a quotation as its source does, whenever there's a way,
   including after a regrowth.
 - A note names a phrase that it was quoted from just when it follows that phrase.
 - Each figure has its variant's pitches and rhythm, and no last note is held for too long.
-- Each note is as loud as the curve says.
+- Each note is as loud as the curve says, and the right notes are accented.
 
 **Tested on samples:** that the rest of a note's ancestry is true, that a quotation follows its
 source beyond the opening, that joins are smooth within a phrase and between two, that a higher
-intensity is higher and busier, that the named scales have the right notes, and that a seed repeats
-its melody while other seeds give others. Whether it sounds good isn't tested.
+intensity is higher and busier, that variants prefer to keep within the bars and weak beats prefer
+the chord's notes, that the named scales and triads have the right notes, that briefs without a
+harmony grow and regrow as they did before there were harmonies, and that a seed repeats its melody
+while other seeds give others. Whether it sounds good isn't tested.
