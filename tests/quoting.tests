@@ -1,7 +1,7 @@
 import motifs { Brief, Melody, Note, Shape, fresh, quote, repeat }
 import ./model
 import ./oracle { expect_lawful }
-import ./samples { Draft, with_plan }
+import ./samples { ChordedDraft, Draft, with_plan }
 
 fn shapes_before(beat: Int, notes: [Note]) -> List<(Int, Shape)> {
   var shapes = notes.map(note => (note.ancestry.figure_start, note.ancestry.recipe.shape))
@@ -66,8 +66,19 @@ test "a note names a source just when it follows it, grown or regrown" (
   seed: Int,
   pick: u8,
 ) {
+  expect_true_through_regrowth(draft.brief(), seed, pick)
+}
+
+test "a note names a source just when it follows it over a harmony" (
+  draft: ChordedDraft,
+  seed: Int,
+  pick: u8,
+) {
+  expect_true_through_regrowth(draft.brief(), seed, pick)
+}
+
+fn expect_true_through_regrowth(brief: Brief, seed: Int, pick: u8) {
   // A drawn plan may have no quotation, so one is added.
-  brief = draft.brief()
   longer = Brief { ..brief, plan: brief.plan + [quote(0, 8, model.outline_of(brief, 0).ending)] }
   var melody = Melody.grow(longer, seed) catch :nothing_fits(_) { return }
   expect_true_quotations(melody, List.filled_by(longer.plan.size, phrase => phrase))
