@@ -1,9 +1,7 @@
 # Notes
 
 ## Open questions
-- **Should a motif that's longer than a bar be broken up to keep within the bars?** A little. Each
-  bar line that a variant crosses counts against it, so a long motif is heard whole less often in
-  short bars. The alternative is to let a variant run on freely if it starts on a bar line.
+None.
 
 ## Rules that always hold
 1. Every phrase fills its beats exactly, with no gap and no overlap.
@@ -18,6 +16,10 @@
 7. The same brief and seed give me the same melody.
 8. On every strong beat, the note that I hear belongs to the chord, in repeats too and after any
    regrowth.
+9. Once I've changed a phrase's ending, it and its repeats end on my new note, also after later
+   regrowths.
+10. Changing an ending leaves each phrase that isn't in its list just as it was, and if it's refused,
+    nothing changes, not even the brief.
 
 ## Other rules
 - A motif has no rests, and nor does a melody. A motif outside the range is shifted into it.
@@ -61,6 +63,17 @@
 - Only the phrase that was asked for has to sound different. A quotation may come out as it was.
 - Sounding different comes first, so a regrown phrase gives up the motif's or its source's opening
   if it had only the one way to keep it.
+- Changing an ending grows the same phrases that a regrowth would, and stops at the same locks.
+  Quotations keep their own endings, and changing a repeat's ending changes its original's.
+- It's refused for the first that applies of `no_such_phrase`, `locked`, `ending_not_in_scale`,
+  `ending_out_of_range` and `nothing_fits`. Each names the phrase that was given, even if the trouble
+  is in another. If none of the first four applies and the phrase already ends on that pitch, nothing
+  changes, and the list is empty.
+- A new ending has to lead into the next phrase, wherever it's heard. If that phrase isn't grown
+  again and starts too large a leap away, it's `nothing_fits`. So it is if a quotation that's grown
+  again has no way to join on.
+- A phrase with a new ending is grown afresh from the seed. It neither keeps nor avoids its old
+  notes.
 - Bars and chords run from the melody's first beat, straight across the phrases, and the list of
   chords starts again when it runs out. With no chords, only the bars apply.
 - A chord's notes are just the listed semitones above its root, in every octave, so the root is one
@@ -75,6 +88,8 @@
   middle of a bar: the third beat of four or five, or the second of three.
 - Variants prefer to keep within the harmony's bars. Without a harmony, a bar is as long as the
   motif.
+- A motif that's longer than a bar is broken up a little. Each bar line that a variant crosses counts
+  against it, so a long motif is heard whole less often in short bars.
 - A repeated phrase weighs the bars and the chords of all its hearings alike.
 - A melody's chords come back in order, one for each time that a chord starts, and the last is cut
   at the melody's end. With no chords, or no harmony, there are none.
