@@ -1,9 +1,9 @@
-// Harmonies were added on the promise that a brief without one would grow and regrow as before.
-// These fingerprints were taken before that. A later version is free to retune the preferences, and
-// then takes them again.
+// Harmonies, and then changes of ending, were each added on the promise that the briefs of the time
+// would grow and regrow as before. These fingerprints were taken beforehand. A later version is
+// free to retune the preferences, and then takes them again.
 
-import motifs { Brief, Melody, Tone, fresh, quote, repeat }
-import ./samples { cramped_briefs, song, with_plan }
+import motifs { Brief, Chord, Harmony, Melody, Tone, fresh, quote, repeat }
+import ./samples { cramped_briefs, cramped_briefs_over_chords, song, with_plan }
 
 // Covers every note and its ancestry, and every refusal, as each phrase is regrown in turn.
 fn history_of(brief: Brief, seed: Int) -> Text {
@@ -47,4 +47,15 @@ test "so does one whose phrases don't start on the motif's own bar lines" {
 test "so do the cramped briefs, with the same refusals" {
   set_time_limit(120s)
   expect fingerprint(cramped_briefs()) == 233_598_801
+}
+
+test "a song over a harmony grows and regrows as it always has" {
+  harmony = Harmony { beats_per_bar: 4, chords: [Chord.major(60, 4), Chord.major(67, 4)] }
+  brief = Brief { ..with_plan([fresh(8, 67), repeat(0), fresh(16, 62), quote(0, 12, 60)]), harmony }
+  expect fingerprint(List.filled(10, brief)) == 217_552_018
+}
+
+test "so do the cramped briefs over harmonies, with the same refusals" {
+  set_time_limit(120s)
+  expect fingerprint(cramped_briefs_over_chords()) == 10_008_124
 }
