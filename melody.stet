@@ -130,6 +130,20 @@ pub fn Melody.regrow(edit self, phrase: Int, seed: Int) -> List<Size> fails Edit
     named == phrase
   }
 
+  is_reached = @reached_by_edit(phrase)
+  root = reach.original_of(@brief.plan, phrase)
+  phrases = grown_again(@brief, @phrases, is_reached, seed, must_differ: root) catch unfilled {
+    if unfilled.phrase == root { fail :no_alternative(phrase) }
+    panic("a phrase that fits its brief has a way to grow, whatever it quotes")
+  }
+
+  check_rules(@brief, phrases)
+  @phrases = phrases
+  reach.numbers_of(is_reached)
+}
+
+// Returns, for each phrase, whether an edit of this one has to grow it again.
+fn Melody.reached_by_edit(self, phrase: Int) -> List<Bool> fails EditError {
   root = reach.original_of(@brief.plan, @checked(phrase))
   is_held = reach.held_by(@brief.plan, @is_locked)
   if is_held[root] { fail :locked(phrase) }
@@ -143,30 +157,34 @@ pub fn Melody.regrow(edit self, phrase: Int, seed: Int) -> List<Size> fails Edit
     reach.repeats_are_due_together(@brief.plan, @is_locked, root, phrase)
   }
 
-  growing = Grower.new(@brief, seed)
-  var phrases = copy @phrases, regrown = List<Size>()
-  for each, part in @brief.plan {
-    invariant every listed in regrown { listed < each }
-    invariant every i in 0..each { regrown.has(i) == is_reached[i] }
+  is_reached
+}
 
-    if not is_reached[each] { continue }
-    phrases[each] = match part {
-      :grown(outline) if each == root => growing.grow(
-        each,
-        quoted_by(outline, phrases),
-        unlike: @phrases[each],
-      ) else fail :no_alternative(phrase)
-      :grown(outline) => growing.grow(each, quoted_by(outline, phrases))
-        else panic("a phrase that grew once has a way to grow, whatever it quotes")
+// The search found no way to fill this phrase.
+data Unfilled { phrase: Size }
+
+// Returns the phrases, with each one that's reached grown again to this brief. The phrase
+// `must_differ` never sounds as it did.
+fn grown_again(
+  brief: Brief,
+  before: [List<Note>],
+  is_reached: [Bool],
+  seed: Int,
+  must_differ: Size?,
+) -> List<List<Note>> fails Unfilled {
+  growing = Grower.new(brief, seed)
+  var phrases = copy before
+  for phrase, part in brief.plan {
+    if not is_reached[phrase] { continue }
+    unlike: [Note] = if phrase == must_differ { before[phrase] } else { [] }
+    phrases[phrase] = match part {
+      :grown(outline) => growing.grow(phrase, quoted_by(outline, phrases), unlike)
+        else fail Unfilled { phrase }
       :repeat(source) => copy phrases[source]
     }
-
-    regrown.push(each)
   }
 
-  check_rules(@brief, phrases)
-  @phrases = phrases
-  regrown
+  phrases
 }
 
 // The search isn't proved, so whatever it proposes is checked before anyone can see it.

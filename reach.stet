@@ -70,6 +70,16 @@ pub fn reached_from(plan: [Part], root: Size, is_held: [Bool]) -> List<Bool> {
   is_reached
 }
 
+// Returns the numbers of the phrases that are reached, in order.
+pub fn numbers_of(is_reached: [Bool]) -> List<Size> {
+  var numbers = List<Size>()
+  for phrase in 0..is_reached.size {
+    if is_reached[phrase] { numbers.push(phrase) }
+  }
+
+  numbers
+}
+
 // Returns the grown phrase that this one sounds the same as, which is itself unless it's a repeat.
 pub fn original_of(plan: [Part], phrase: Size) -> Size {
   proved require phrase < plan.size and brief.refers_backward(plan)
