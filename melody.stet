@@ -8,8 +8,9 @@ import ./note { Note }
 import ./promises { notes_before, start_of }
 import ./reach
 import ./rules
-import ./scale
+import ./scale { Pitch }
 import ./taste { Quoted }
+import ./variants { Limits }
 
 // `phrases` has the notes of each phrase in the plan, timed from that phrase's own start.
 pub type Melody {
@@ -27,7 +28,13 @@ pub type Melody {
 Melody is Equal
 
 // Why a melody can't be changed as asked. Each case holds the number that was given.
-pub type EditError = no_such_phrase(Int) | locked(Int) | no_alternative(Int)
+pub type EditError =
+  | no_such_phrase(Int)
+  | locked(Int)
+  | no_alternative(Int)
+  | ending_not_in_scale(Int)
+  | ending_out_of_range(Int)
+  | nothing_fits(Int)
 
 EditError is Shown {
   fn text(self) -> Text {
@@ -35,6 +42,10 @@ EditError is Shown {
       :no_such_phrase(phrase) => "there's no phrase {phrase}"
       :locked(phrase) => "phrase {phrase} is locked, or is identical to one that is"
       :no_alternative(phrase) => "nothing else fits in place of phrase {phrase}"
+      :ending_not_in_scale(phrase) => "the new ending of phrase {phrase} isn't in the scale"
+      :ending_out_of_range(phrase) =>
+        "the new ending of phrase {phrase} is outside the allowed range"
+      :nothing_fits(phrase) => "nothing fits if phrase {phrase} ends on that note"
     }
   }
 }
@@ -72,7 +83,7 @@ pub fn Melody.grow(take brief: Brief, seed: Int) -> Melody fails BriefError uses
   Melody { is_locked: List.filled(phrases.size, false), brief, phrases }
 }
 
-// Keeps a phrase as it is through every regrowth, until it's unlocked.
+// Keeps a phrase as it is through every regrowth and change of ending, until it's unlocked.
 pub fn Melody.lock(edit self, phrase: Int) fails EditError {
   claim fails == not (0 <= phrase < @phrases.size)
   claim every i in 0..@phrases.size { @is_locked[i] == (i == phrase or (old @is_locked)[i]) }
@@ -140,6 +151,42 @@ pub fn Melody.regrow(edit self, phrase: Int, seed: Int) -> List<Size> fails Edit
   check_rules(@brief, phrases)
   @phrases = phrases
   reach.numbers_of(is_reached)
+}
+
+// Grows a phrase again to end on another pitch, which its brief has from then on. For a repeat,
+// that changes the original's ending. It grows the same phrases as `regrow` and returns their
+// numbers, or an empty list if the phrase already ends on that pitch.
+pub fn Melody.change_ending(edit self, phrase: Int, ending: Pitch, seed: Int) -> List<Size>
+    fails EditError uses nothing {
+  is_reached = @reached_by_edit(phrase)
+  if not @brief.scale.has(ending) { fail :ending_not_in_scale(phrase) }
+  if not @brief.limits.allows_pitch(ending) { fail :ending_out_of_range(phrase) }
+
+  root = reach.original_of(@brief.plan, phrase)
+  :grown(outline) = @brief.plan[root] else panic("an original isn't a repeat")
+  if outline.ending == ending { return [] }
+
+  var brief = copy @brief
+  brief.plan[root] = :grown(Outline { ..outline, ending })
+  phrases = grown_again(brief, @phrases, is_reached, seed, must_differ: none) catch _ {
+    fail :nothing_fits(phrase)
+  }
+
+  if not kept_phrases_join(brief.limits, phrases, is_reached) { fail :nothing_fits(phrase) }
+
+  check_rules(brief, phrases)
+  @brief = brief
+  @phrases = phrases
+  reach.numbers_of(is_reached)
+}
+
+// The search joins a phrase onto the ending before it. One that stays as it was had no such chance,
+// and may start too far from a new ending.
+fn kept_phrases_join(limits: Limits, phrases: [List<Note>], is_reached: [Bool]) -> Bool {
+  every i in 1..phrases.size {
+    before = phrases[i - 1]
+    is_reached[i] or limits.allows_leap(before[before.size - 1].pitch, phrases[i][0].pitch)
+  }
 }
 
 // Returns, for each phrase, whether an edit of this one has to grow it again.

@@ -1,0 +1,139 @@
+// The cases that came with the request for changing a phrase's ending, and some beside them.
+
+import motifs {
+  Brief, Chord, EditError, Harmony, Limits, Melody, Part, Pitch, Scale, Ticks, Tone, fresh, quote,
+  repeat,
+}
+import ./model { outline_of, sound_of }
+import ./oracle { expect_lawful }
+
+fn in_one_octave(motif: [(Pitch, Ticks)], plan: [Part], max_leap: Size = 12) -> Brief {
+  Brief {
+    motif: motif.map(((pitch, ticks)) => Tone { pitch, ticks }),
+    scale: Scale.major(60),
+    limits: Limits { low: 60, high: 72, max_leap },
+    plan,
+  }
+}
+
+fn four_phrases(first: Pitch = 62, second: Pitch = 60) -> Brief {
+  in_one_octave(
+    [(60, 240), (62, 240), (64, 480), (67, 960)],
+    [fresh(16, first), quote(0, 16, second), fresh(16, 67), repeat(1)],
+  )
+}
+
+fn endings_of(melody: Melody) -> List<Pitch> {
+  melody.phrases.map(notes => notes[notes.size - 1].pitch)
+}
+
+test "a phrase takes its new ending for good, and its quotation keeps its own" (
+  seeds: (Int, Int, Int),
+) {
+  before = Melody.grow(four_phrases(), seeds.0)
+  var melody = copy before
+  expect melody.change_ending(0, 67, seeds.1) == [0, 1, 3]
+  expect endings_of(melody) == [67, 60, 67, 60] and melody.brief == four_phrases(first: 67)
+  expect sound_of(melody.phrases[0][..4]) == [(60, 240), (62, 240), (64, 480), (67, 960)]
+  expect melody.phrases[2] == before.phrases[2]
+  expect_lawful(melody)
+
+  expect melody.regrow(0, seeds.2) == [0, 1, 3]
+  expect endings_of(melody) == [67, 60, 67, 60] and melody.brief == four_phrases(first: 67)
+}
+
+test "changing a repeat's ending changes its original's" (seeds: (Int, Int)) {
+  before = Melody.grow(four_phrases(), seeds.0)
+  var melody = copy before
+  expect melody.change_ending(3, 72, seeds.1) == [1, 3]
+  expect endings_of(melody) == [62, 72, 67, 72] and melody.brief == four_phrases(second: 72)
+  expect melody.phrases[3] == melody.phrases[1]
+  expect melody.phrases[0] == before.phrases[0] and melody.phrases[2] == before.phrases[2]
+  expect_lawful(melody)
+}
+
+test "a locked repeat holds its original, whatever the ending" (seeds: (Int, Int)) {
+  var melody = Melody.grow(four_phrases(), seeds.0)
+  melody.lock(3)
+  before = copy melody
+  for ending in [64, 60, 66] {
+    expect melody.change_ending(1, ending, seeds.1) fails :locked(1)
+    expect melody == before
+  }
+
+  expect melody.change_ending(0, 64, seeds.1) == [0]
+  expect melody.phrases[1..] == before.phrases[1..]
+  expect melody.is_locked == [false, false, false, true]
+  expect_lawful(melody)
+}
+
+test "the same ending changes nothing, and nor does a refusal" (seeds: (Int, Int)) {
+  before = Melody.grow(four_phrases(), seeds.0)
+  var melody = copy before
+  expect melody.change_ending(2, 67, seeds.1).is_empty()
+  expect melody.change_ending(2, 66, seeds.1) fails :ending_not_in_scale(2)
+  expect melody.change_ending(2, 73, seeds.1) fails :ending_not_in_scale(2)
+  expect melody.change_ending(2, 74, seeds.1) fails :ending_out_of_range(2)
+  expect melody.change_ending(3, 74, seeds.1) fails :ending_out_of_range(3)
+  expect melody.change_ending(4, 60, seeds.1) fails :no_such_phrase(4)
+  expect melody.change_ending(-1, 60, seeds.1) fails :no_such_phrase(-1)
+  expect melody == before and melody.brief == four_phrases()
+}
+
+test "a new ending has to fit the chords that it's held over" (seeds: (Int, Int, Int)) {
+  brief = Brief {
+    ..in_one_octave([(60, 3840)], [fresh(8, 60)]),
+    harmony: Harmony { beats_per_bar: 4, chords: [Chord.major(60, 4), Chord.major(65, 4)] },
+  }
+
+  before = Melody.grow(brief, seeds.0)
+  var melody = copy before
+  expect melody.change_ending(0, 64, seeds.1) fails :nothing_fits(0)
+  expect melody == before and outline_of(melody.brief, 0).ending == 60
+
+  expect melody.change_ending(0, 72, seeds.2) == [0]
+  expect sound_of(melody.notes()) == [(72, 3840)] and melody.chords() == before.chords()
+}
+
+// A sixteenth can't be decorated, so each phrase of one beat is just its ending.
+fn single_notes(plan: [Part]) -> Melody {
+  Melody.grow(in_one_octave([(60, 120)], plan, max_leap: 4), 1)
+}
+
+test "a new ending has to lead into a phrase that stays as it was" {
+  (next, is_locked) = each((fresh(1, 60), false), (quote(0, 1, 60), true))
+  var melody = single_notes([fresh(1, 60), next])
+  if is_locked { melody.lock(1) }
+
+  before = copy melody
+  expect melody.change_ending(0, 65, 1) fails :nothing_fits(0)
+  expect melody == before
+  expect melody.change_ending(0, 64, 1) == [0]
+}
+
+test "a new ending has to lead on from its repeat too" {
+  var melody = single_notes([fresh(1, 64), repeat(0), fresh(1, 60)])
+  expect melody.change_ending(0, 65, 1) fails :nothing_fits(0)
+  expect melody.change_ending(1, 65, 1) fails :nothing_fits(1)
+}
+
+test "a quotation that can't join onto the new ending has it refused, naming the phrase given" {
+  var melody = single_notes([fresh(1, 60), quote(0, 1, 60)])
+  before = copy melody
+  expect melody.change_ending(0, 65, 1) fails :nothing_fits(0)
+  expect melody == before
+}
+
+test "a quotation that's grown again moves to meet the new ending" (seed: Int) {
+  var melody = single_notes([fresh(8, 60), quote(0, 8, 60)])
+  expect melody.phrases[1][0].pitch <= 64
+  expect melody.change_ending(0, 72, seed) == [0, 1]
+  expect_lawful(melody)
+}
+
+test "a refused ending says what's wrong" {
+  expect "{EditError.ending_not_in_scale(1)}" == "the new ending of phrase 1 isn't in the scale"
+  expect "{EditError.ending_out_of_range(2)}"
+    == "the new ending of phrase 2 is outside the allowed range"
+  expect "{EditError.nothing_fits(3)}" == "nothing fits if phrase 3 ends on that note"
+}
