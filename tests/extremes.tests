@@ -5,7 +5,7 @@ import motifs {
 import ./oracle { expect_lawful }
 import ./samples { with_plan }
 
-test "a long chain of quotations grows, and is regrown from its head" {
+test "a long chain of quotations grows, and is regrown and given a new ending from its head" {
   set_time_limit(120s)
   var plan: List<Part> = [fresh(8, 60)]
   for i in 1..200 {
@@ -14,6 +14,8 @@ test "a long chain of quotations grows, and is regrown from its head" {
 
   var melody = Melody.grow(with_plan(plan), Int.min_value())
   expect melody.regrow(0, Int.max_value()).size == 200
+  expect_lawful(melody)
+  expect melody.change_ending(0, 67, Int.min_value()).size == 200
   expect_lawful(melody)
 }
 
@@ -33,6 +35,9 @@ test "a phrase is repeated at every place in a long list of chords" {
   motif = [Tone { pitch: 60, ticks: 480 }, Tone { pitch: 64, ticks: 480 }]
   var melody = Melody.grow(Brief { ..with_plan(plan), motif, harmony }, 1)
   expect melody.regrow(400, 2).size == 401
+  expect_lawful(melody)
+  expect melody.change_ending(400, 62, 3) fails :nothing_fits(400)
+  expect melody.change_ending(400, 64, 3).size == 401
   expect_lawful(melody)
 }
 

@@ -4,7 +4,7 @@ import motifs {
   Brief, Chord, EditError, Harmony, Limits, Melody, Part, Pitch, Scale, Ticks, Tone, fresh, quote,
   repeat,
 }
-import ./model { outline_of, sound_of }
+import ./model { Sound, outline_of, sound_of }
 import ./oracle { expect_lawful }
 
 fn in_one_octave(motif: [(Pitch, Ticks)], plan: [Part], max_leap: Size = 12) -> Brief {
@@ -93,6 +93,18 @@ test "a new ending has to fit the chords that it's held over" (seeds: (Int, Int,
 
   expect melody.change_ending(0, 72, seeds.2) == [0]
   expect sound_of(melody.notes()) == [(72, 3840)] and melody.chords() == before.chords()
+}
+
+test "the seed decides a changed phrase, and different seeds give different ones" {
+  before = Melody.grow(four_phrases(), 1)
+  var phrases = Set<Sound>()
+  for seed in 0..40 {
+    var melody = copy before, again = copy before
+    expect melody.change_ending(2, 64, seed) == again.change_ending(2, 64, seed) and melody == again
+    phrases.add(sound_of(melody.phrases[2]))
+  }
+
+  expect phrases.size >= 30
 }
 
 // A sixteenth can't be decorated, so each phrase of one beat is just its ending.

@@ -3,7 +3,8 @@
 import motifs { Brief, Limits, Melody, Recipe, Scale, Shape, Tone, fresh, quote }
 import ./model { Sound, first_hearing, sound_of, ways_to_fill }
 import ./samples {
-  ChordedDraft, Draft, OddDraft, cramped_briefs, cramped_briefs_over_chords, song, with_plan,
+  ChordedDraft, Draft, OddDraft, another_ending, cramped_briefs, cramped_briefs_over_chords, song,
+  with_plan,
 }
 
 // Whether a phrase may open with this recipe: the first with the motif as it was given, and a
@@ -27,7 +28,7 @@ fn expect_due_opening(melody: Melody, phrase: Int, ruled_out: Sound = []) {
   expect ancestry.quoted_from == if has_way { outline.quotes } else { none }
 }
 
-// Grows a melody, and then regrows each of these phrases in turn.
+// Grows a melody, regrows each of these phrases in turn, and then gives each a new ending.
 fn expect_due_openings(brief: Brief, seed: Int, asked: [Int]) {
   var melody = Melody.grow(brief, seed) catch :nothing_fits(_) { return }
   for phrase in 0..brief.plan.size { expect_due_opening(melody, phrase) }
@@ -43,11 +44,17 @@ fn expect_due_openings(brief: Brief, seed: Int, asked: [Int]) {
       )
     }
   }
+
+  for phrase in asked {
+    ending = another_ending(melody.brief, phrase)
+    listed = melody.change_ending(phrase, ending, seed) catch :nothing_fits(_) { continue }
+    for each in listed { expect_due_opening(melody, each) }
+  }
 }
 
 type Picks = List<u8> where it.size <= 4
 
-test "phrases open as they should, grown or regrown" (draft: Draft, seed: Int, picks: Picks) {
+test "phrases open as they should, however they're grown" (draft: Draft, seed: Int, picks: Picks) {
   brief = draft.brief()
   expect_due_openings(brief, seed, picks.map(pick => Int(pick) % brief.plan.size))
 }

@@ -1,7 +1,7 @@
 import motifs { Brief, Melody, Note, Shape, fresh, quote, repeat }
 import ./model
 import ./oracle { expect_lawful }
-import ./samples { ChordedDraft, Draft, with_plan }
+import ./samples { ChordedDraft, Draft, another_ending, with_plan }
 
 fn shapes_before(beat: Int, notes: [Note]) -> List<(Int, Shape)> {
   var shapes = notes.map(note => (note.ancestry.figure_start, note.ancestry.recipe.shape))
@@ -61,12 +61,12 @@ fn expect_true_quotations(melody: Melody, phrases: [Size]) {
   }
 }
 
-test "a note names a source just when it follows it, grown or regrown" (
+test "a note names a source just when it follows it, however it's grown" (
   draft: Draft,
   seed: Int,
   pick: u8,
 ) {
-  expect_true_through_regrowth(draft.brief(), seed, pick)
+  expect_true_through_edits(draft.brief(), seed, pick)
 }
 
 test "a note names a source just when it follows it over a harmony" (
@@ -74,17 +74,22 @@ test "a note names a source just when it follows it over a harmony" (
   seed: Int,
   pick: u8,
 ) {
-  expect_true_through_regrowth(draft.brief(), seed, pick)
+  expect_true_through_edits(draft.brief(), seed, pick)
 }
 
-fn expect_true_through_regrowth(brief: Brief, seed: Int, pick: u8) {
+fn expect_true_through_edits(brief: Brief, seed: Int, pick: u8) {
   // A drawn plan may have no quotation, so one is added.
   longer = Brief { ..brief, plan: brief.plan + [quote(0, 8, model.outline_of(brief, 0).ending)] }
   var melody = Melody.grow(longer, seed) catch :nothing_fits(_) { return }
   expect_true_quotations(melody, List.filled_by(longer.plan.size, phrase => phrase))
 
-  regrown = melody.regrow(Int(pick) % longer.plan.size, seed) catch :no_alternative(_) { return }
+  asked = Int(pick) % longer.plan.size
+  regrown = melody.regrow(asked, seed) catch :no_alternative(_) { [] }
   expect_true_quotations(melody, regrown)
+
+  ending = another_ending(longer, asked)
+  listed = melody.change_ending(asked, ending, seed) catch :nothing_fits(_) { return }
+  expect_true_quotations(melody, listed)
 }
 
 test "whether a brief can be met doesn't depend on the seed" (draft: Draft, seed: Int) {

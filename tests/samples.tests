@@ -3,6 +3,7 @@
 import motifs {
   Brief, Chord, Harmony, Level, Limits, Part, Pitch, Scale, Ticks, Tone, fresh, quote, repeat,
 }
+import ./model { outline_of }
 
 // C, D, E, G and E, over four beats in C major.
 pub fn with_plan(plan: [Part]) -> Brief {
@@ -17,6 +18,14 @@ pub fn with_plan(plan: [Part]) -> Brief {
 
 pub fn song() -> Brief {
   with_plan([fresh(8, 67), repeat(0), fresh(16, 62), quote(0, 8, 60)])
+}
+
+// Returns the scale's next pitch above a phrase's ending, going round to the bottom of the range.
+pub fn another_ending(brief: Brief, phrase: Int) -> Pitch {
+  allowed = List
+    .filled_by(128, pitch => Pitch(pitch))
+    .filter(pitch => brief.scale.has(pitch) and brief.limits.low <= pitch <= brief.limits.high)
+  allowed[allowed.count(pitch => pitch <= outline_of(brief, phrase).ending) % allowed.size]
 }
 
 // A phrase and its quotation, with so little room that each often has only a few ways to be filled,
