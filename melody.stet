@@ -137,8 +137,8 @@ pub fn Melody.regrow(edit self, phrase: Int, seed: Int) -> List<Size> fails Edit
   spec exists = 0 <= phrase < (old @phrases).size
   claim (fails :no_such_phrase(_)) == not exists
   claim (fails :locked(_)) == (exists and reach.is_tied_to_lock(@brief.plan, @is_locked, phrase))
-  claim if fails :no_such_phrase(named) | :locked(named) | :no_alternative(named) {
-    named == phrase
+  claim if fails {
+    fails :no_such_phrase(named) | :locked(named) | :no_alternative(named) and named == phrase
   }
 
   is_reached = @reached_by_edit(phrase)
@@ -158,6 +158,61 @@ pub fn Melody.regrow(edit self, phrase: Int, seed: Int) -> List<Size> fails Edit
 // numbers, or an empty list if the phrase already ends on that pitch.
 pub fn Melody.change_ending(edit self, phrase: Int, ending: Pitch, seed: Int) -> List<Size>
     fails EditError uses nothing {
+  spec was = old @brief
+  spec original = reach.first_hearing(was.plan, phrase)
+  spec is_same = promises.is_ending_of(was.plan, phrase, ending)
+
+  claim @is_locked == old @is_locked
+  claim if fails or is_same { identical(self, old self) }
+
+  // The brief has the new ending, which later regrowths have to meet, and is otherwise as it was.
+  claim if succeeds { promises.has_new_ending(@brief, was, original, ending) }
+
+  // The phrase and all that are identical to it end on the new note, and the rest as they did.
+  claim if succeeds {
+    every i, notes in @phrases {
+      last = notes[notes.size - 1]
+      if reach.first_hearing(was.plan, i) == original {
+        last.pitch == ending
+      } else {
+        promises.is_ending_of(was.plan, i, last.pitch)
+      }
+    }
+  }
+
+  // The list is a regrowth's, unless there's nothing to do, and no other phrase changes.
+  claim if succeeds {
+    result.has(phrase) == not is_same and every listed in result { listed < @phrases.size }
+  }
+
+  claim if succeeds {
+    every i in 0..@phrases.size {
+      result.has(i) == (not is_same and reach.is_due(was.plan, @is_locked, original, i))
+    }
+  }
+
+  claim if succeeds {
+    every i in 0..@phrases.size { result.has(i) or @phrases[i] == (old @phrases)[i] }
+  }
+
+  claim every i in 0..@phrases.size {
+    is_related = reach.is_made_from(was.plan, i, original)
+    if @is_locked[i] or not is_related { @phrases[i] == (old @phrases)[i] }
+  }
+
+  // The first of these refusals that applies is given, and it names the phrase.
+  claim if not (0 <= phrase < was.plan.size) {
+    fails :no_such_phrase(named) and named == phrase
+  } else if reach.is_tied_to_lock(was.plan, @is_locked, phrase) {
+    fails :locked(named) and named == phrase
+  } else if not was.scale.has(ending) {
+    fails :ending_not_in_scale(named) and named == phrase
+  } else if not (was.limits.low <= ending <= was.limits.high) {
+    fails :ending_out_of_range(named) and named == phrase
+  } else {
+    succeeds or (not is_same and fails :nothing_fits(named) and named == phrase)
+  }
+
   is_reached = @reached_by_edit(phrase)
   if not @brief.scale.has(ending) { fail :ending_not_in_scale(phrase) }
   if not @brief.limits.allows_pitch(ending) { fail :ending_out_of_range(phrase) }
@@ -219,6 +274,23 @@ fn grown_again(
   seed: Int,
   must_differ: Size?,
 ) -> List<List<Note>> fails Unfilled {
+  proved require before.size == brief.plan.size and is_reached.size == brief.plan.size
+  proved require refers_backward(brief.plan)
+  proved require every notes in before { promises.come_from_motif(brief, notes) }
+  claim if succeeds {
+    result.size == before.size and every i, notes in result { is_reached[i] or notes == before[i] }
+  }
+
+  claim if succeeds {
+    every notes in result { promises.come_from_motif(brief, notes) }
+  }
+
+  claim if succeeds {
+    every i, part in brief.plan {
+      if is_reached[i] and part is :repeat(source) { result[i] == result[source] }
+    }
+  }
+
   growing = Grower.new(brief, seed)
   var phrases = copy before
   for phrase, part in brief.plan {

@@ -1,11 +1,11 @@
 // The terms in which the claims state a melody's rules. None of this is compiled.
 
-import ./brief { Brief, Part }
+import ./brief { Brief, Outline, Part }
 import ./chart
 import ./harmony { Harmony }
 import ./note { Note }
 import ./reach
-import ./scale
+import ./scale { Pitch }
 import ./variants
 
 // Whether every phrase keeps to the brief, apart from a repeat's being identical to its source.
@@ -100,6 +100,15 @@ pub spec fn length_of(plan: [Part], phrase: Int) -> Int {
 
 pub spec fn is_ending_of(plan: [Part], phrase: Int, pitch: Int) -> Bool {
   plan.get(reach.first_hearing(plan, phrase)) is some(:grown(outline)) and outline.ending == pitch
+}
+
+// Whether a grown phrase has this ending, and the brief is otherwise just as it was.
+pub spec fn has_new_ending(now: Brief, was: Brief, phrase: Int, ending: Pitch) -> Bool {
+  identical(now, Brief { ..was, plan: now.plan })
+    and now.plan.size == was.plan.size
+    and (every i, part in was.plan { i == phrase or now.plan[i] == part })
+    and was.plan.get(phrase) is some(:grown(outline))
+    and now.plan[phrase] == :grown(Outline { ..outline, ending })
 }
 
 // The tick on which the plan has a phrase start. For the one after the last, it's the melody's end.

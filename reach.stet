@@ -72,6 +72,9 @@ pub fn reached_from(plan: [Part], root: Size, is_held: [Bool]) -> List<Bool> {
 
 // Returns the numbers of the phrases that are reached, in order.
 pub fn numbers_of(is_reached: [Bool]) -> List<Size> {
+  claim every listed in result { listed < is_reached.size }
+  claim every i in 0..is_reached.size { result.has(i) == is_reached[i] }
+
   var numbers = List<Size>()
   for phrase in 0..is_reached.size {
     if is_reached[phrase] { numbers.push(phrase) }
