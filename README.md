@@ -4,7 +4,7 @@ A Stet package that grows a melody from a few notes. You bring a motif, a scale,
 and a curve of intensity. It shifts, flips, shortens and decorates the motif, chooses variants that
 join smoothly and end on the notes that you asked for, and returns timed notes that know where they
 came from. Give it your bars and chords too, and it fits the melody to them. You can then regrow one
-phrase, along with everything that repeats or quotes it.
+phrase or change its ending, along with everything that repeats or quotes it.
 
 ## Using it
 Add it with `stet add PATH_TO_THIS_FOLDER music/motifs`. Then:
@@ -45,6 +45,7 @@ fn main() {
   var melody = Melody.grow(brief, seed: 1)
   melody.lock(2)
   Console.print("regrew {melody.regrow(0, seed: 2)}")  // regrew [0, 1, 3]
+  Console.print("changed {melody.change_ending(3, ending: 64, seed: 3)}")  // changed [1, 3]
   for note in melody.notes() {
     Console.print("{note.start} {note.ticks} {note.pitch} {note.velocity}")
   }
@@ -74,10 +75,15 @@ chords and the motif's notes are numbered from 0.
 | `melody.chords()` | Returns the chords as they're heard, each with its `start` and `ticks`, its `root`, and its notes as `semitones` above that. |
 | `melody.phrases[i]` | Has one phrase's notes, timed from that phrase's start. |
 | `melody.regrow(i, seed)` | Makes phrase `i` sound different, grows its repeats and quotations again, and returns the numbers of all those phrases. It fails with an `EditError` if the phrase is locked or nothing else fits. |
+| `melody.change_ending(i, ending, seed)` | Grows phrase `i` again to end on another pitch, which `melody.brief` has from then on. It grows the same phrases as `regrow` and returns their numbers, or an empty list if the phrase already ends there. Quotations keep their own endings. It fails with an `EditError` if the phrase is locked, the pitch is outside the scale or the range, or nothing fits. |
 | `melody.lock(i)`, `unlock(i)` | Keeps a phrase as it is, or lets it change again. |
 
 A repeated phrase has to fit the chords at every place where it's heard. So if `nothing_fits` names a
 phrase that seems to have room, see whether its repeat falls on other chords.
+
+A new ending has to be within `max_leap` of the next phrase's first note, and `change_ending` leaves
+that phrase alone unless it's in the list. So if nothing fits, it may help to regrow the next phrase
+first.
 
 A note's `ancestry` gives the motif's note that it comes from, the recipe of its variant (which
 notes were kept, the flip, the ornament and the shift), the phrase that it was grown in, and the
@@ -92,7 +98,7 @@ second. Time and memory grow with the square of the motif's length, so keep it s
 a tenth of a second, but 1,000 take ten seconds and 7 GB. A harmony adds little to the time.
 
 ## How sure it is
-**Checked at run time,** each time a melody is grown or regrown: every phrase fills its beats
+**Checked at run time,** each time a melody is grown, regrown or given a new ending: every phrase fills its beats
 exactly and ends on its note, every note is in the scale and the range, no leap is too large, within
 a phrase or between two, no note is shorter than both a sixteenth and the motif's note that its
 ancestry names, and the note that's sounding whenever a bar or a chord starts belongs to the chord.
@@ -106,7 +112,7 @@ it. That the search keeps them isn't proved, so a bug there would be a panic.
 - `chords()` has just the harmony's chords, round and round from tick 0 with no gap, and the last is
   cut at the melody's end. It's empty if there are none. They're the chords that the check used, so
   `notes()` played over them never clashes as a bar or a chord starts.
-- A repeat is identical to its source, however often either is regrown.
+- A repeat is identical to its source, however often either is regrown or given a new ending.
 - Every note has the pitch that its ancestry gives: that of a motif's note which its variant kept,
   after the flip, the shift and the detour. A variant with no ornament has no detours. That a
   figure's notes share one recipe and keep the motif's order and rhythm is only tested, as are the
@@ -118,19 +124,30 @@ it. That the search keeps them isn't proved, so a bug there would be a panic.
   into is only tested, beyond the rules above.
 - A regrowth is refused as `no_such_phrase` just when there's none, and as `locked` just when the
   phrase, its original or a repeat of that is locked. If it's refused, nothing changes.
+- After a change of ending, the phrase, its original and all repeats of that end on the new note, and
+  every other phrase ends as it did. The brief has that ending and is otherwise as it was. A regrowth
+  never changes the brief, so the ending lasts.
+- A change of ending returns the phrases that a regrowth would, and no other phrase or any lock
+  changes. If the phrase already ends on that pitch, the list is empty and nothing changes.
+- It's refused for the first that applies of no such phrase, a lock, the scale and the range, with
+  the number that was given. Otherwise it can only be refused as `nothing_fits`, and only for a pitch
+  that's new. That nothing really fits is only tested. A refusal changes nothing, not even the brief.
 - Locking or unlocking a phrase changes that lock and nothing else.
 - A brief with one of the mistakes that `BriefError` names is refused, and the mistake that's named
   is real. Any other brief can only be refused as `nothing_fits`.
 - `Scale.new` gives just the listed notes, in every octave.
 
-The compiler also makes sure that growing and regrowing use no clock, file or outside randomness.
+The compiler also makes sure that growing, regrowing and changing an ending use no clock, file or
+outside randomness.
 
 **Tested against a plain model** (tests/model.tests), on generated briefs and on some 500 cramped
 ones, with and without a harmony:
 - `nothing_fits` and `no_alternative` are given just when there's no way, and a regrown phrase
   sounds different.
+- A new ending is refused as `nothing_fits` just when a phrase that it reaches has no way to be
+  filled, or it can't lead into a phrase that stays.
 - The melody opens with the motif, and a quotation as its source does, whenever there's a way,
-  including after a regrowth.
+  including after a regrowth or a change of ending.
 - A note names a phrase that it was quoted from just when it follows that phrase.
 - Each figure has its variant's pitches and rhythm, and no last note is held for too long.
 - Each note is as loud as the curve says, and the right notes are accented.
@@ -138,6 +155,6 @@ ones, with and without a harmony:
 **Tested on samples:** that the rest of a note's ancestry is true, that a quotation follows its
 source beyond the opening, that joins are smooth within a phrase and between two, that a higher
 intensity is higher and busier, that variants prefer to keep within the bars and weak beats prefer
-the chord's notes, that the named scales and triads have the right notes, that briefs without a
-harmony grow and regrow as they did before there were harmonies, and that a seed repeats its melody
-while other seeds give others. Whether it sounds good isn't tested.
+the chord's notes, that the named scales and triads have the right notes, that briefs grow and
+regrow as they did before harmonies and changes of ending were added, and that a seed repeats its
+melody while other seeds give others. Whether it sounds good isn't tested.
