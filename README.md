@@ -98,12 +98,12 @@ second. Time and memory grow with the square of the motif's length, so keep it s
 a tenth of a second, but 1,000 take ten seconds and 7 GB. A harmony adds little to the time.
 
 ## How sure it is
-**Checked at run time,** each time a melody is grown, regrown or given a new ending: every phrase fills its beats
-exactly and ends on its note, every note is in the scale and the range, no leap is too large, within
-a phrase or between two, no note is shorter than both a sixteenth and the motif's note that its
-ancestry names, and the note that's sounding whenever a bar or a chord starts belongs to the chord.
-It's proved that the check accepts just the melodies that keep those rules, and that no melody skips
-it. That the search keeps them isn't proved, so a bug there would be a panic.
+**Checked at run time,** each time a melody is grown, regrown or given a new ending: every phrase
+fills its beats exactly and ends on its note, every note is in the scale and the range, no leap is
+too large, within a phrase or between two, no note is shorter than both a sixteenth and the motif's
+note that its ancestry names, and the note that's sounding whenever a bar or a chord starts belongs
+to the chord. It's proved that the check accepts just the melodies that keep those rules, and that
+no melody skips it. That the search keeps them isn't proved, so a bug there would be a panic.
 
 **Proved,** for every call that returns:
 - `notes()` has just the phrases' notes, in order, with each phrase starting when the plan says.
