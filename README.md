@@ -98,44 +98,47 @@ second. Time and memory grow with the square of the motif's length, so keep it s
 a tenth of a second, but 1,000 take ten seconds and 7 GB. A harmony adds little to the time.
 
 ## How sure it is
-**Checked at run time,** each time a melody is grown, regrown or given a new ending: every phrase
-fills its beats exactly and ends on its note, every note is in the scale and the range, no leap is
-too large, within a phrase or between two, no note is shorter than both a sixteenth and the motif's
-note that its ancestry names, and the note that's sounding whenever a bar or a chord starts belongs
-to the chord. It's proved that the check accepts just the melodies that keep those rules, and that
-no melody skips it. That the search keeps them isn't proved, so a bug there would be a panic.
+**Checked at run time,** each time a melody is grown, regrown or given a new ending:
+- Every phrase fills its beats exactly, and ends on its note.
+- Every note is in the scale and the range, and no leap is too large, even between two phrases.
+- No note is shorter than a sixteenth, unless the motif's note that it comes from is. Then it's at
+  least as long as that.
+- The note that's sounding as a bar or a chord starts belongs to the chord. Only that very tick
+  counts, so a note that's struck one tick later may clash.
 
-**Proved,** for every call that returns:
+It's proved that the check accepts just the melodies that keep those rules, and that no melody skips
+it. That the search for notes keeps them isn't proved, so a bug there would be a panic.
+
+**Proved,** for every call that returns. A repeat's *original* is the grown phrase that it copies.
+- `Scale.new` gives just the listed notes, in every octave.
+- A brief with a mistake that `BriefError` lists is refused, and the mistake that's named is real.
+  Any other brief can only be refused as `nothing_fits`.
 - `notes()` has just the phrases' notes, in order, with each phrase starting when the plan says.
-  What you play therefore keeps all of the rules above, from tick 0 to the plan's end with no gap or
-  overlap, in repeats too.
-- `chords()` has just the harmony's chords, round and round from tick 0 with no gap, and the last is
-  cut at the melody's end. It's empty if there are none. They're the chords that the check used, so
-  `notes()` played over them never clashes as a bar or a chord starts.
-- A repeat is identical to its source, however often either is regrown or given a new ending.
-- Every note has the pitch that its ancestry gives: that of a motif's note which its variant kept,
-  after the flip, the shift and the detour. A variant with no ornament has no detours. That a
-  figure's notes share one recipe and keep the motif's order and rhythm is only tested, as are the
-  size of a detour and the rest of the ancestry.
-- Regrowing leaves a locked phrase as it was. It also leaves every phrase that isn't the one asked
-  for, its original if it's a repeat, or made from those by repeating and quoting.
-- The list that a regrowth returns has just the phrase that was asked for, its original, and all
-  that's made from them as far as locks allow. No other phrase changes. What the listed ones turn
-  into is only tested, beyond the rules above.
-- A regrowth is refused as `no_such_phrase` just when there's none, and as `locked` just when the
-  phrase, its original or a repeat of that is locked. If it's refused, nothing changes.
+  What you play therefore keeps the rules above, with no gap or overlap, in repeats too.
+- `chords()` has just the harmony's chords, if any, round and round with no gap until the melody
+  ends. They're the chords that the check used.
+- A repeat is always identical to its original.
+- Every note has the pitch that its ancestry gives: that of a motif's note, flipped and shifted as
+  its recipe says. Only an ornament can move it from there, by the steps in its `detour`.
+- A regrowth lists just the phrase that you asked for, its original, and all that repeat or quote
+  those, directly or through others. It stops at a phrase that's locked, or has to stay identical to
+  one that is. A change of ending lists the same phrases.
+- Neither of those two calls changes a lock, a locked phrase or any phrase that isn't in its list. A
+  refusal changes nothing, not even the brief, and names the phrase that you gave.
+- Both calls are refused as `no_such_phrase` just when there's none, and as `locked` just when the
+  phrase, its original or a repeat of that is locked. After those, a new ending is refused if it's
+  outside the scale, and then if it's outside the range. The only other refusals are `no_alternative`
+  for a regrowth and `nothing_fits` for a new ending.
 - After a change of ending, the phrase, its original and all repeats of that end on the new note, and
   every other phrase ends as it did. The brief has that ending and is otherwise as it was. A regrowth
   never changes the brief, so the ending lasts.
-- A change of ending returns the phrases that a regrowth would, and no other phrase or any lock
-  changes. If the phrase already ends on that pitch, the list is empty and nothing changes.
-- It's refused for the first that applies of no such phrase, a lock, the scale and the range, with
-  the number that was given. Otherwise it can only be refused as `nothing_fits`, and only for a pitch
-  that's new. That nothing really fits is only tested. A refusal changes nothing, not even the brief.
+- Asking for the ending that a phrase already has changes nothing. The list is then empty, unless
+  it's refused as `locked`.
 - Locking or unlocking a phrase changes that lock and nothing else.
-- A brief with one of the mistakes that `BriefError` names is refused, and the mistake that's named
-  is real. Any other brief can only be refused as `nothing_fits`.
-- `Scale.new` gives just the listed notes, in every octave.
+
+The proofs leave these out, so they're only tested: that there's really no way when you get
+`nothing_fits` or `no_alternative`, that the listed phrases are really grown again, that the notes
+keep the motif's order and rhythm, how far an ornament strays, and the rest of a note's ancestry.
 
 The compiler also makes sure that growing, regrowing and changing an ending use no clock, file or
 outside randomness.
@@ -149,7 +152,7 @@ ones, with and without a harmony:
 - The melody opens with the motif, and a quotation as its source does, whenever there's a way,
   including after a regrowth or a change of ending.
 - A note names a phrase that it was quoted from just when it follows that phrase.
-- Each figure has its variant's pitches and rhythm, and no last note is held for too long.
+- Each variant is played with its own pitches and rhythm, and no last note is held for too long.
 - Each note is as loud as the curve says, and the right notes are accented.
 
 **Tested on samples:** that the rest of a note's ancestry is true, that a quotation follows its
