@@ -1,12 +1,9 @@
 // The cases that came with the request for harmonies.
 
-import motifs {
-  Beats, Brief, Chord, Harmony, Limits, Melody, Part, Pitch, Ticks, Shape, Tone, fresh, quote,
-  repeat,
-}
+import motifs { Beats, Brief, Chord, Harmony, Limits, Melody, Part, Shape, fresh, quote, repeat }
 import ./model { sound_of }
 import ./oracle { expect_lawful }
-import ./samples { with_plan }
+import ./samples { tones, with_plan }
 
 const c = Chord.major(60, 4)
 const dm = Chord.minor(62, 4)
@@ -14,10 +11,6 @@ const em = Chord.minor(64, 4)
 const f = Chord.major(65, 4)
 const g = Chord.major(67, 4)
 const am = Chord.minor(69, 4)
-
-fn tones(motif: [(Pitch, Ticks)]) -> List<Tone> {
-  motif.map(((pitch, ticks)) => Tone { pitch, ticks })
-}
 
 fn over(chords: [Chord], plan: [Part], beats_per_bar: Beats = 4) -> Brief {
   Brief {

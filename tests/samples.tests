@@ -5,11 +5,22 @@ import motifs {
 }
 import ./model { outline_of }
 
-// C, D, E, G and E, over four beats in C major.
+pub fn tones(motif: [(Pitch, Ticks)]) -> List<Tone> {
+  motif.map(((pitch, ticks)) => Tone { pitch, ticks })
+}
+
+// README.md's motif.
+pub const rising_motif: List<(Pitch, Ticks)> = [(60, 240), (62, 240), (64, 480), (67, 960)]
+
+// C, D, E, G and E, over four beats.
 pub fn with_plan(plan: [Part]) -> Brief {
-  motif = [(60, 240), (62, 240), (64, 480), (67, 480), (64, 480)]
+  with_motif([(60, 240), (62, 240), (64, 480), (67, 480), (64, 480)], plan)
+}
+
+// In C major, with two octaves to move in.
+pub fn with_motif(motif: [(Pitch, Ticks)], plan: [Part]) -> Brief {
   Brief {
-    motif: motif.map(((pitch, ticks)) => Tone { pitch, ticks }),
+    motif: tones(motif),
     scale: Scale.major(60),
     limits: Limits { low: 55, high: 79, max_leap: 7 },
     plan,

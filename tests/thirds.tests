@@ -1,0 +1,63 @@
+// A melody mustn't play minor against a major chord, or major against a minor one.
+
+import motifs { Brief, Chord, Harmony, Melody, Note, Part, fresh, repeat }
+import ./model { sound_of }
+import ./oracle { expect_lawful }
+import ./samples { rising_motif, tones, with_motif }
+
+const c = Chord.major(60, 4)
+const d = Chord.major(62, 4)
+const e = Chord.major(64, 4)
+const f = Chord.major(65, 4)
+const fm = Chord.minor(65, 4)
+const g = Chord.major(67, 4)
+const am = Chord.minor(69, 4)
+
+fn over(chords: [Chord], plan: [Part]) -> Brief {
+  Brief { ..with_motif(rising_motif, plan), harmony: Harmony { beats_per_bar: 4, chords } }
+}
+
+// Whether a pitch sounds, in any octave, at any time in one of a phrase's bars.
+fn sounds_in_bar(notes: [Note], bar: Int, pitch: Int) -> Bool {
+  notes.any(note => {
+    (note.pitch - pitch) % 12 == 0 and note.start < (bar + 1) * 1920 and note.end() > bar * 1920
+  })
+}
+
+fn expect_motif_and_no_g(melody: Melody) {
+  expect_lawful(melody)
+  expect sound_of(melody.notes()[..4]) == [(60, 240), (62, 240), (64, 480), (67, 960)]
+  expect not sounds_in_bar(melody.notes(), 1, 67)
+}
+
+test "no G sounds over E major, even after a regrowth or a new ending" (seeds: (Int, Int, Int)) {
+  var melody = Melody.grow(over([c, e, am, f], [fresh(16, 60)]), seeds.0)
+  expect_motif_and_no_g(melody)
+  expect melody.regrow(0, seeds.1) == [0]
+  expect_motif_and_no_g(melody)
+  expect melody.change_ending(0, 65, seeds.2) == [0]
+  expect_motif_and_no_g(melody)
+}
+
+test "no F sounds over D major, and no A over F minor" (seed: Int) {
+  (chord, wrong) = each((d, 65), (fm, 69))
+  melody = Melody.grow(over([c, chord, g, c], [fresh(16, 60)]), seed)
+  expect not sounds_in_bar(melody.notes(), 1, wrong)
+}
+
+test "a phrase avoids a wrong third that only its repeat would have" (seed: Int) {
+  melody = Melody.grow(over([c, am, c, e], [fresh(8, 64), repeat(0)]), seed)
+  expect melody.phrases.all(notes => not sounds_in_bar(notes, 1, 67))
+}
+
+test "a wrong third that can't be avoided causes no refusal" (seed: Int) {
+  brief = Brief { ..over([e], [fresh(4, 67)]), motif: tones([(64, 960), (67, 960)]) }
+  expect sound_of(Melody.grow(brief, seed).notes()) == [(64, 960), (67, 960)]
+}
+
+test "an opening keeps its wrong third, and the rest of the phrase has none" (seed: Int) {
+  brief = Brief { ..over([e], [fresh(16, 64)]), motif: tones([(64, 960), (67, 960)]) }
+  notes = Melody.grow(brief, seed).notes()
+  expect sound_of(notes[..2]) == [(64, 960), (67, 960)]
+  expect every bar in 1..4 { not sounds_in_bar(notes, bar, 67) }
+}
