@@ -120,10 +120,18 @@ pub fn belongs_to(chord: Chord, pitch: Int) -> Bool {
   chord.semitones.any(above => (pitch - chord.root - above) % 12 == 0)
 }
 
-// A chord that a phrase has to fit, on a beat that's counted back from the phrase's end.
-data Demand { beats_left: Int, chord: Chord }
+// Returns the third that a chord lacks, if it has the other and that's outside the scale.
+fn wrong_third_of(brief: Brief, chord: Chord) -> Int? {
+  thirds = [(chord.root + 3) % 12, (chord.root + 4) % 12]
+  [has] = thirds.filter(third => belongs_to(chord, third)) else return none
+  if brief.scale.has(has) { none } else { thirds.sum() - has }
+}
 
-// Returns one for each strong beat, at each place where the phrase is heard.
+// What a chord asks of a phrase, on a beat that's counted back from the phrase's end.
+data Demand { beats_left: Int, chord: Chord, is_strong: Bool, wrong_third: Int? }
+
+// Returns one for each beat that's strong or has a wrong third, at each place where the phrase is
+// heard.
 fn demands_on(brief: Brief, phrase: Int) -> List<Demand> {
   played = accompaniment_of(brief)
   var demands = List<Demand>()
@@ -131,8 +139,10 @@ fn demands_on(brief: Brief, phrase: Int) -> List<Demand> {
     if played.is_empty() or first_hearing(brief, place) != phrase { continue }
     end = first_beat_of(brief, place + 1)
     for beat in first_beat_of(brief, place)..end {
-      if played[beat].is_strong {
-        demands.push(Demand { beats_left: end - beat, chord: played[beat].chord })
+      Accompaniment { chord, is_strong, .. } = played[beat]
+      wrong_third = wrong_third_of(brief, chord)
+      if is_strong or wrong_third is not none {
+        demands.push(Demand { beats_left: end - beat, chord, is_strong, wrong_third })
       }
     }
   }
@@ -140,9 +150,10 @@ fn demands_on(brief: Brief, phrase: Int) -> List<Demand> {
   demands
 }
 
-// Whether a sound that starts this many beats before the phrase's end meets each demand during it.
+// Whether a sound that starts this many beats before the phrase's end fits each strong beat in it.
 fn meets(demands: [Demand], sound: Sound, beats_left: Int) -> Bool {
   demands.all(demand => {
+    if not demand.is_strong { return true }
     var ticks_to_go = (beats_left - demand.beats_left) * 480
     for (pitch, ticks) in sound {
       if 0 <= ticks_to_go < ticks { return belongs_to(demand.chord, pitch) }
@@ -153,25 +164,53 @@ fn meets(demands: [Demand], sound: Sound, beats_left: Int) -> Bool {
   })
 }
 
-// One way to fill a phrase, with the recipe of the variant that opens it.
-pub data Way { opening: Recipe, sound: Sound }
+// The ticks for which such a sound plays wrong thirds.
+fn wrong_ticks_in(demands: [Demand], sound: Sound, beats_left: Int) -> Int {
+  var total = 0
+  for demand in demands {
+    wrong_third = demand.wrong_third else continue
+    from = (beats_left - demand.beats_left) * 480
+    var start = 0
+    for (pitch, ticks) in sound {
+      if pitch % 12 == wrong_third {
+        total += max(min(start + ticks, from + 480) - max(start, from), 0)
+      }
 
-// Returns the ways to fill a phrase that isn't a repeat. There can be far too many to list, so it
-// keeps two sounds for each opening. That's enough to have one that differs from any given sound.
+      start += ticks
+    }
+  }
+
+  total
+}
+
+// The ticks for which a phrase that isn't a repeat plays wrong thirds, wherever it's heard.
+pub fn wrong_ticks_of(brief: Brief, phrase: Int, sound: Sound) -> Int {
+  wrong_ticks_in(demands_on(brief, phrase), sound, outline_of(brief, phrase).beats)
+}
+
+// One way to fill a phrase, with the recipe of the variant that opens it.
+pub data Way { opening: Recipe, sound: Sound, wrong_ticks: Int }
+
+// A sound that lasts until the phrase's end.
+data Finish { sound: Sound, wrong_ticks: Int }
+
+// Returns the ways to fill a phrase that isn't a repeat. There can be far too many to list, so for
+// each opening it keeps the two sounds with the least of wrong thirds. That's enough to have the
+// best one that differs from any given sound.
 pub fn ways_to_fill(brief: Brief, phrase: Int) -> List<Way> {
   variants = variants_of(brief)
   outline = outline_of(brief, phrase)
   demands = demands_on(brief, phrase)
 
   // For each number of beats that's left, the sounds that can finish the phrase, by first pitch.
-  var finishes = [Map<Int, List<Sound>>()].list()
+  var finishes = [Map<Int, List<Finish>>()].list()
   for beats_left in 1..outline.beats {
-    var by_pitch = Map<Int, List<Sound>>()
+    var by_pitch = Map<Int, List<Finish>>()
     for variant in variants {
       edit kept = by_pitch.get_or_insert(variant.sound[0].0, [])
-      if kept.size == 2 { continue }
-      for sound in sounds_from(brief, variant, beats_left, outline.ending, demands, finishes) {
-        keep_two(edit kept, sound)
+      if not would_keep(kept, 0) { continue }
+      for finish in finishes_from(brief, variant, beats_left, outline.ending, demands, finishes) {
+        keep_two(edit kept, finish)
       }
     }
 
@@ -179,8 +218,8 @@ pub fn ways_to_fill(brief: Brief, phrase: Int) -> List<Way> {
   }
 
   variants.filter(variant => can_open(brief, phrase, variant)).flat_map(variant => {
-    sounds = sounds_from(brief, variant, outline.beats, outline.ending, demands, finishes)
-    sounds.map(sound => Way { opening: variant.recipe, sound })
+    finishes_from(brief, variant, outline.beats, outline.ending, demands, finishes)
+      .map(each => Way { opening: variant.recipe, sound: each.sound, wrong_ticks: each.wrong_ticks })
   })
 }
 
@@ -192,34 +231,40 @@ fn can_open(brief: Brief, phrase: Int, variant: Variant) -> Bool {
   }
 }
 
-// Returns up to two sounds that start with the variant and finish the phrase.
-fn sounds_from(
+// Returns the best two sounds that start with the variant and finish the phrase.
+fn finishes_from(
   brief: Brief,
   variant: Variant,
   beats_left: Int,
   ending: Int,
   demands: [Demand],
-  finishes: [Map<Int, List<Sound>>],
-) -> List<Sound> {
-  var sounds = List<Sound>()
+  finishes: [Map<Int, List<Finish>>],
+) -> List<Finish> {
+  var kept = List<Finish>()
   beats = beats_of(variant.sound)
   last_pitch = variant.sound[variant.sound.size - 1].0
   if last_pitch == ending
       and beats_left <= beats + longest_hold(brief)
       and fitted(variant.sound, beats_left) is some(sound)
       and meets(demands, sound, beats_left) {
-    sounds.push(sound)
+    kept.push(Finish { sound, wrong_ticks: wrong_ticks_in(demands, sound, beats_left) })
   }
 
-  if beats >= beats_left or may_only_close(brief, variant.recipe) { return sounds }
+  if beats >= beats_left or may_only_close(brief, variant.recipe) { return kept }
   padded = fitted(variant.sound, beats) else panic("a variant fits its own beats")
-  if not meets(demands, padded, beats_left) { return sounds }
+  if not meets(demands, padded, beats_left) { return kept }
+  own_ticks = wrong_ticks_in(demands, padded, beats_left)
   for first_pitch, rests in finishes[beats_left - beats] {
-    if sounds.size == 2 or (first_pitch - last_pitch).abs() > brief.limits.max_leap { continue }
-    for rest in rests { keep_two(edit sounds, padded + rest) }
+    if (first_pitch - last_pitch).abs() > brief.limits.max_leap { continue }
+    for rest in rests {
+      wrong_ticks = own_ticks + rest.wrong_ticks
+      if would_keep(kept, wrong_ticks) {
+        keep_two(edit kept, Finish { sound: padded + rest.sound, wrong_ticks })
+      }
+    }
   }
 
-  sounds
+  kept
 }
 
 // The whole beats that a sound takes up.
@@ -242,8 +287,14 @@ pub fn fitted(sound: Sound, beats: Int) -> Sound? {
   if ticks < uncut and ticks < 120 { none } else { others + [(pitch, ticks)] }
 }
 
-fn keep_two(edit kept: List<Sound>, sound: Sound) {
-  if kept.size < 2 { kept.push_unique(sound) }
+fn would_keep(kept: [Finish], wrong_ticks: Int) -> Bool {
+  kept.size < 2 or wrong_ticks < kept[1].wrong_ticks
+}
+
+fn keep_two(edit kept: List<Finish>, finish: Finish) {
+  kept.push_unique(finish)
+  kept.sort_by(each => each.wrong_ticks)
+  kept.truncate(2)
 }
 
 // The curve's first point is on the melody's first beat, its last is on the last, and straight

@@ -1,10 +1,10 @@
-// How a phrase has to open, whenever it has a way to.
+// What a phrase has to do whenever it has a way to: open as it should, and then avoid wrong thirds.
 
 import motifs { Brief, Limits, Melody, Recipe, Scale, Shape, Tone, fresh, quote }
 import ./model { Sound, first_hearing, sound_of, ways_to_fill }
 import ./samples {
-  ChordedDraft, Draft, OddDraft, another_ending, cramped_briefs, cramped_briefs_over_chords, song,
-  with_plan,
+  BorrowedDraft, ChordedDraft, Draft, OddDraft, another_ending, cramped_briefs,
+  cramped_briefs_over_borrowed_chords, cramped_briefs_over_chords, song, with_plan,
 }
 
 // Whether a phrase may open with this recipe: the first with the motif as it was given, and a
@@ -19,36 +19,36 @@ fn is_due(melody: Melody, phrase: Int, opening: Recipe) -> Bool {
 }
 
 // `ruled_out` is how the phrase sounded before, if it had to change.
-fn expect_due_opening(melody: Melody, phrase: Int, ruled_out: Sound = []) {
+fn expect_best_way(melody: Melody, phrase: Int, ruled_out: Sound = []) {
   :grown(outline) = melody.brief.plan[phrase] else return
-  has_way = ways_to_fill(melody.brief, phrase)
-    .any(way => is_due(melody, phrase, way.opening) and way.sound != ruled_out)
+  ways = ways_to_fill(melody.brief, phrase).filter(way => way.sound != ruled_out)
+  has_way = ways.any(way => is_due(melody, phrase, way.opening))
   ancestry = melody.phrases[phrase][0].ancestry
   expect is_due(melody, phrase, ancestry.recipe) == has_way
   expect ancestry.quoted_from == if has_way { outline.quotes } else { none }
+
+  rivals = ways.filter(way => is_due(melody, phrase, way.opening) == has_way)
+  expect model.wrong_ticks_of(melody.brief, phrase, sound_of(melody.phrases[phrase]))
+    == rivals.map(way => way.wrong_ticks).min()
 }
 
 // Grows a melody, regrows each of these phrases in turn, and then gives each a new ending.
-fn expect_due_openings(brief: Brief, seed: Int, asked: [Int]) {
+fn expect_best_ways(brief: Brief, seed: Int, asked: [Int]) {
   var melody = Melody.grow(brief, seed) catch :nothing_fits(_) { return }
-  for phrase in 0..brief.plan.size { expect_due_opening(melody, phrase) }
+  for phrase in 0..brief.plan.size { expect_best_way(melody, phrase) }
 
   for phrase in asked {
     before = sound_of(melody.phrases[phrase])
     regrown = melody.regrow(phrase, seed) catch :no_alternative(_) { continue }
     for each in regrown {
-      expect_due_opening(
-        melody,
-        each,
-        if each == first_hearing(brief, phrase) { before } else { [] },
-      )
+      expect_best_way(melody, each, if each == first_hearing(brief, phrase) { before } else { [] })
     }
   }
 
   for phrase in asked {
     ending = another_ending(melody.brief, phrase)
     listed = melody.change_ending(phrase, ending, seed) catch :nothing_fits(_) { continue }
-    for each in listed { expect_due_opening(melody, each) }
+    for each in listed { expect_best_way(melody, each) }
   }
 }
 
@@ -56,27 +56,43 @@ type Picks = List<u8> where it.size <= 4
 
 test "phrases open as they should, however they're grown" (draft: Draft, seed: Int, picks: Picks) {
   brief = draft.brief()
-  expect_due_openings(brief, seed, picks.map(pick => Int(pick) % brief.plan.size))
+  expect_best_ways(brief, seed, picks.map(pick => Int(pick) % brief.plan.size))
 }
 
 test "phrases open as they should in an odd brief" (draft: OddDraft, seed: Int, picks: Picks) {
   brief = draft.brief()
-  expect_due_openings(brief, seed, picks.map(pick => Int(pick) % brief.plan.size))
+  expect_best_ways(brief, seed, picks.map(pick => Int(pick) % brief.plan.size))
 }
 
 test "phrases open as they should in a cramped brief" {
   set_time_limit(120s)
-  for seed, brief in cramped_briefs() { expect_due_openings(brief, seed, [1, 0, 1, 0]) }
+  for seed, brief in cramped_briefs() { expect_best_ways(brief, seed, [1, 0, 1, 0]) }
 }
 
 test "phrases open as they should over a harmony" (draft: ChordedDraft, seed: Int, picks: Picks) {
   brief = draft.brief()
-  expect_due_openings(brief, seed, picks.map(pick => Int(pick) % brief.plan.size))
+  expect_best_ways(brief, seed, picks.map(pick => Int(pick) % brief.plan.size))
 }
 
 test "phrases open as they should in a cramped brief over a harmony" {
   set_time_limit(120s)
-  for seed, brief in cramped_briefs_over_chords() { expect_due_openings(brief, seed, [1, 0, 1, 0]) }
+  for seed, brief in cramped_briefs_over_chords() { expect_best_ways(brief, seed, [1, 0, 1, 0]) }
+}
+
+test "a wrong third sounds for no longer than it has to" (
+  draft: BorrowedDraft,
+  seed: Int,
+  picks: Picks,
+) {
+  brief = draft.brief()
+  expect_best_ways(brief, seed, picks.map(pick => Int(pick) % brief.plan.size))
+}
+
+test "a wrong third sounds for no longer than it has to in a cramped brief" {
+  set_time_limit(120s)
+  for seed, brief in cramped_briefs_over_borrowed_chords() {
+    expect_best_ways(brief, seed, [1, 0, 1, 0])
+  }
 }
 
 test "a regrown melody still opens with the motif as it was given" {

@@ -69,10 +69,9 @@ pub fn cramped_briefs() -> List<Brief> {
   briefs
 }
 
-// Each cramped brief over a harmony. Every other one has a repeat, which falls elsewhere in it.
 pub fn cramped_briefs_over_chords() -> List<Brief> {
   c_and_d = Chord { root: 60, semitones: [0, 2], beats: 1 }
-  harmonies = [
+  cramped_briefs_over([
     Harmony { beats_per_bar: 4, chords: [Chord.major(60, 4)] },
     Harmony { beats_per_bar: 3, chords: [Chord.major(60, 2), Chord.major(67, 3)] },
     Harmony { beats_per_bar: 2, chords: [Chord.minor(69, 3), c_and_d, Chord.minor(62, 2)] },
@@ -80,7 +79,24 @@ pub fn cramped_briefs_over_chords() -> List<Brief> {
     Harmony { beats_per_bar: 5, chords: [c_and_d, Chord.major(65, 6)] },
     Harmony { beats_per_bar: 4, chords: [Chord.minor(62, 1), Chord.major(60, 7)] },
     Harmony { beats_per_bar: 3, chords: [Chord { ..c_and_d, beats: 2 }, Chord.major(60, 2)] },
-  ]
+  ])
+}
+
+// These chords make wrong thirds of C, D, E and F.
+pub fn cramped_briefs_over_borrowed_chords() -> List<Brief> {
+  a_major = Chord { root: 57, semitones: [0, 4, 7, 17], beats: 3 }
+  b_major = Chord { root: 59, semitones: [0, 1, 4, 5], beats: 5 }
+  cramped_briefs_over([
+    Harmony { beats_per_bar: 4, chords: [Chord.minor(60, 4)] },
+    Harmony { beats_per_bar: 5, chords: [Chord.major(60, 2), a_major] },
+    Harmony { beats_per_bar: 5, chords: [b_major] },
+    Harmony { beats_per_bar: 8, chords: [Chord.minor(60, 3), Chord.major(62, 5)] },
+    Harmony { beats_per_bar: 3, chords: [b_major, Chord.minor(60, 1), a_major] },
+  ])
+}
+
+// Each cramped brief over a harmony. Every other one has a repeat, which falls elsewhere in it.
+fn cramped_briefs_over(harmonies: [Harmony]) -> List<Brief> {
   var briefs = cramped_briefs()
   for i, edit brief in briefs {
     brief.harmony = harmonies[i % harmonies.size]
@@ -212,4 +228,28 @@ pub fn ChordedDraft.brief(self) -> Brief {
   })
 
   Brief { ..brief, harmony: Harmony { beats_per_bar: @bar + 1, chords } }
+}
+
+// The makings of a brief over major and minor chords on any of the scale's notes, as a song borrows
+// them from other keys. Many have a wrong third.
+data TriadDraft { beats: Small, rung: Small, is_minor: Bool }
+
+pub type BorrowedDraft {
+  draft: Draft,
+  bar: Small,
+  triads: List<TriadDraft> where 1 <= it.size <= 4,
+}
+
+pub fn BorrowedDraft.brief(self) -> Brief {
+  brief = @draft.brief()
+
+  // These roots are so high that some of the thirds above them aren't MIDI's notes.
+  roots = List.filled_by(12, i => Pitch(116 + i)).filter(pitch => brief.scale.has(pitch))
+  chords = @triads.map(triad => Chord {
+    root: roots[triad.rung % roots.size],
+    semitones: [0, if triad.is_minor { 3 } else { 4 }, 7],
+    beats: triad.beats + 2,
+  })
+
+  Brief { ..brief, harmony: Harmony { beats_per_bar: @bar + 3, chords } }
 }
