@@ -20,6 +20,8 @@ None.
    regrowths.
 10. Changing an ending leaves each phrase that isn't in its list just as it was, and if it's refused,
     nothing changes, not even the brief.
+11. I never hear a chord's wrong third where the other rules leave a way to avoid it, also after a
+    regrowth or a change of ending.
 
 ## Other rules
 - A motif has no rests, and nor does a melody. A motif outside the range is shifted into it.
@@ -84,6 +86,10 @@ None.
   same chord again. The note that counts is the one that sounds as the beat begins, struck or held,
   whether it's the motif's, an ornament or an ending.
 - A phrase has to fit the strong beats at every place where it's heard.
+- A phrase that can't avoid wrong thirds plays them for as few ticks as it can, added up over every
+  place where it's heard. So an ending that's a wrong third is kept short.
+- Each phrase avoids wrong thirds as it's grown. A source doesn't choose its opening to spare its
+  quotations one, and a phrase that stays keeps one that a new ending before it would let it avoid.
 - Other beats prefer the chord's notes, above all for a note that's longer than a beat, and in the
   middle of a bar: the third beat of four or five, or the second of three.
 - Variants prefer to keep within the harmony's bars. Without a harmony, a bar is as long as the

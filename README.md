@@ -81,6 +81,14 @@ chords and the motif's notes are numbered from 0.
 A repeated phrase has to fit the chords at every place where it's heard. So if `nothing_fits` names a
 phrase that seems to have room, see whether its repeat falls on other chords.
 
+A chord from another key may have a *wrong third*. E major has G sharp, which C major doesn't, so its
+wrong third is G, in every octave. That goes for any chord that has just one of the notes 3 and 4
+semitones above its root, if that one is outside the scale: the other is its wrong third. A phrase
+never sounds it during the chord, struck, held or in passing, wherever the phrase is heard, so long
+as there's a way that keeps the other rules. Opening with the motif or as a quotation's source does
+comes first, as does a regrowth's sounding different, and a wrong third never causes a refusal. Other
+clashes, as with an altered root or seventh, aren't covered.
+
 A new ending has to be within `max_leap` of the next phrase's first note, and `change_ending` leaves
 that phrase alone unless it's in the list. So if nothing fits, it may help to regrow the next phrase
 first.
@@ -151,6 +159,8 @@ ones, with and without a harmony:
   filled, or it can't lead into a phrase that stays.
 - The melody opens with the motif, and a quotation as its source does, whenever there's a way,
   including after a regrowth or a change of ending.
+- After that, a phrase plays wrong thirds for no longer than it has to, and so not at all if there's
+  a way.
 - A note names a phrase that it was quoted from just when it follows that phrase.
 - Each variant is played with its own pitches and rhythm, and no last note is held for too long.
 - Each note is as loud as the curve says, and the right notes are accented.

@@ -5,7 +5,7 @@
 
 import ./beats { Beats, beat }
 import ./chart { Chart }
-import ./scale { Pitch }
+import ./scale { Pitch, Scale }
 
 pub type Backing {
   pub readonly hearings: Size,
@@ -18,16 +18,21 @@ pub type Backing {
 // is `middle` if its bar is half over during it, or as it begins.
 pub data Clashes { strong: Int = 0, middle: Int = 0, other: Int = 0 }
 
-// `clashes` has an entry for each of an octave's pitches, from C up.
-data Totals { bar_lines: Int = 0, clashes: [Clashes; 12] = [Clashes {}; 12] }
+// The arrays have an entry for each of an octave's pitches, from C up. `wrong_beats` counts the
+// beats on which that pitch is the chord's wrong third.
+data Totals {
+  bar_lines: Int = 0,
+  clashes: [Clashes; 12] = [Clashes {}; 12],
+  wrong_beats: [Int; 12] = [0; 12],
+}
 
 // `heard_at` has each beat of the melody on which the phrase starts, in order.
-pub fn Backing.new(chart: Chart, heard_at: [Int], beats: Beats) -> Backing {
+pub fn Backing.new(chart: Chart, scale: Scale, heard_at: [Int], beats: Beats) -> Backing {
   require heard_at.size >= 1
 
   var so_far = Totals {}, totals: List<Totals> = [so_far]
   for at in 0..beats {
-    for start in heard_at { so_far.add_beat(chart, start + at) }
+    for start in heard_at { so_far.add_beat(chart, scale, start + at) }
     totals.push(so_far)
   }
 
@@ -39,13 +44,15 @@ pub fn Backing.new(chart: Chart, heard_at: [Int], beats: Beats) -> Backing {
   }
 }
 
-fn Totals.add_beat(edit self, chart: Chart, beat_number: Int) {
+fn Totals.add_beat(edit self, chart: Chart, scale: Scale, beat_number: Int) {
   into_bar = beat_number % chart.given.beats_per_bar
   if into_bar == 0 { @bar_lines += 1 }
 
   footing = chart.on(beat_number) else return
+  chord = chart.given.chords[footing.chord]
   for pitch in 0..12 {
-    if chart.given.chords[footing.chord].has(pitch) { continue }
+    if chord.has(pitch) { continue }
+    if chord.is_wrong_third(pitch, scale) { @wrong_beats[pitch] += 1 }
     if footing.is_strong {
       @clashes[pitch].strong += 1
     } else if into_bar == chart.given.beats_per_bar / 2 {
@@ -77,4 +84,15 @@ pub fn Backing.clashes(self, pitch: Pitch, start: Int, end: Int) -> Clashes {
     middle: after.middle - before.middle,
     other: after.other - before.other,
   }
+}
+
+// The ticks for which such a note is a wrong third, over all of its hearings. Every tick counts.
+pub fn Backing.wrong_ticks(self, pitch: Pitch, start: Int, end: Int) -> Int {
+  @wrong_ticks_before(pitch, end) - @wrong_ticks_before(pitch, start)
+}
+
+fn Backing.wrong_ticks_before(self, pitch: Pitch, tick: Int) -> Int {
+  before = @totals[tick / beat].wrong_beats[pitch % 12]
+  after = @totals[tick.ceil_div(beat)].wrong_beats[pitch % 12]
+  before * beat + (after - before) * (tick % beat)
 }

@@ -6,12 +6,14 @@ import ./brief { Brief, Slot }
 import ./chart { Chart }
 import ./curve { Level }
 import ./note { Ancestry, Note }
+import ./scale { Scale }
 import ./search { Figure, Goal }
 import ./taste { Quoted, Setting, Taste }
 import ./variants { Material, Variant }
 
 pub type Grower {
   pub readonly material: Material,
+  scale: Scale,
   slots: List<Slot>,
   intensity: List<Level>,
   chart: Chart?,
@@ -29,6 +31,7 @@ pub fn Grower.new(wanted: Brief, seed: Int) -> Grower {
   slots = brief.lay_out(wanted.plan)
   Grower {
     material,
+    scale: wanted.scale,
     slots,
     intensity: wanted.intensity,
     chart: wanted.harmony.map(given => Chart.new(given)),
@@ -53,7 +56,7 @@ pub fn Grower.grow(self, phrase: Size, quoted: Quoted?, unlike: [Note] = []) -> 
   }
 
   slot = @slots[phrase]
-  backing = @chart.map(each => Backing.new(each, slot.heard_at, slot.beats))
+  backing = @chart.map(each => Backing.new(each, @scale, slot.heard_at, slot.beats))
   goal = Goal { beats: slot.beats, ending: slot.ending, follows: slot.follows, unlike, backing }
   levels = @levels_in(slot)
   setting = Setting { phrase, levels, home: @home, quoted, replaces: unlike, backing }

@@ -33,6 +33,18 @@ pub fn Chord.has_note_in(self, key: Scale) -> Bool {
   any pitch in 0..128 { @has(pitch) and key.has(pitch) }
 }
 
+// Whether a pitch would be minor against this major chord, or major against this minor one, whose
+// own third is outside the scale.
+pub fn Chord.is_wrong_third(self, pitch: Pitch, key: Scale) -> Bool {
+  other_third = match (pitch - @root).floor_mod(12) {
+    3 => (@root + 4) % 12
+    4 => (@root + 3) % 12
+    else => return false
+  }
+
+  @has(other_third) and not @has(pitch) and not key.has(other_third)
+}
+
 // Returns the chords that accompany a melody which ends on the tick `end`.
 pub fn Harmony.heard_until(self, end: Int) -> List<HeardChord> {
   require end >= 0

@@ -14,3 +14,15 @@ test "a chord has just the notes that are listed, however far they are from its 
   farthest = Chord { root: 127, semitones: [Int.min_value(), Int.max_value()], beats: 1 }
   expect notes_from_middle_c(farthest) == [62, 71]
 }
+
+fn wrong_thirds_in_c_major(root: Pitch, semitones: List<Int>) -> List<Int> {
+  chord = Chord { root, semitones, beats: 4 }
+  List.filled_by(12, i => 60 + i).filter(pitch => chord.is_wrong_third(pitch, Scale.major(60)))
+}
+
+test "a chord has a wrong third if it has just the other one, and that's outside the scale" {
+  expect wrong_thirds_in_c_major(each(4, 64, 124), [0, each(4, 16, -8), 7]) == [67]
+  expect wrong_thirds_in_c_major(each(5, 125), [3]) == [69]
+  expect wrong_thirds_in_c_major(64, each([0, 3, 7], [0, 3, 4], [0, 5, 7])).is_empty()
+  expect wrong_thirds_in_c_major(each(60, 70), [0, 4, 7, 10]).is_empty()
+}

@@ -5,6 +5,7 @@
 // anything is new yet. So keeping the cheapest route to each such state finds a phrase whenever
 // there is one. That's the cheapest phrase if a join's cost depends only on the pitches that meet.
 // Where it depends on the recipe before too, a dearer route that would have joined better is lost.
+// A join only adds to the dislike, so the rest of the cost is always the least that it can be.
 
 import ./backing { Backing, Clashes }
 import ./beats { Beats, beat }
@@ -43,6 +44,17 @@ pub fn Figure.clashes(self, note_number: Size, backing: Backing) -> Clashes {
   backing.clashes(mine.pitch, start, start + @ticks_of(note_number))
 }
 
+// The ticks for which the figure plays a chord's wrong third.
+pub fn Figure.wrong_ticks(self, backing: Backing) -> Int {
+  var total = 0
+  for i, mine in @variant.notes {
+    start = @start * beat + mine.start
+    total += backing.wrong_ticks(mine.pitch, start, start + @ticks_of(i))
+  }
+
+  total
+}
+
 // Whether a phrase already has just this figure's pitches and rhythm in this place. Recipes can't
 // tell, since different ones may give the same notes.
 pub fn Figure.is_heard_in(self, phrase: [Note]) -> Bool {
@@ -55,10 +67,23 @@ pub fn Figure.is_heard_in(self, phrase: [Note]) -> Bool {
     }
 }
 
-// What a search minimizes: a cost for each figure, one for the way into the first from each pitch
-// that the phrase follows, and one for each pair of neighbors.
+// Costs are compared a field at a time, so no amount of a later one outweighs an earlier one.
+pub data Cost { misses_opening: Bool = false, wrong_ticks: Int = 0, dislike: Int = 0 }
+
+Cost is Ordered
+
+fn Cost.plus(self, other: Cost) -> Cost {
+  Cost {
+    misses_opening: @misses_opening or other.misses_opening,
+    wrong_ticks: @wrong_ticks + other.wrong_ticks,
+    dislike: @dislike + other.dislike,
+  }
+}
+
+// What a search minimizes: a cost for each figure, a dislike for the way into the first from each
+// pitch that the phrase follows, and another for each pair of neighbors.
 pub trait Costs {
-  of_figure(self, figure: Figure) -> Int
+  of_figure(self, figure: Figure) -> Cost
   of_entry(self, heard: Pitch, opening: Variant) -> Int
   of_join(self, before: Variant, after: Variant) -> Int
 }
@@ -66,7 +91,7 @@ pub trait Costs {
 // The cheapest way found to reach some beat and pitch. It ends with a variant that starts on the
 // beat `start`, after the route whose index at that beat is `previous`. It's new if it has already
 // departed from the goal's `unlike`.
-data Route { cost: Int, pitch: Pitch, is_new: Bool, variant: Size, start: Int, previous: Size? }
+data Route { cost: Cost, pitch: Pitch, is_new: Bool, variant: Size, start: Int, previous: Size? }
 
 // Returns none if no run of variants meets the goal.
 pub fn cheapest(material: Material, goal: Goal, costs: any Costs) -> List<Figure>? {
@@ -143,17 +168,17 @@ fn extend(
 
   if start == 0
       and goal.follows.all(pitch => material.limits.allows_leap(pitch, variant.first_pitch())) {
-    cost = goal.follows.sum(pitch => costs.of_entry(pitch, variant)) + alone.cost
-    offer(edit routes_to[figure.end()], Route { ..alone, cost })
+    entry = Cost { dislike: goal.follows.sum(pitch => costs.of_entry(pitch, variant)) }
+    offer(edit routes_to[figure.end()], Route { ..alone, cost: entry.plus(alone.cost) })
   }
 
   for previous in 0..routes_to[start].size {
     route = routes_to[start][previous]
     if not material.limits.allows_leap(route.pitch, variant.first_pitch()) { continue }
-    cost = route.cost + costs.of_join(material.variants[route.variant], variant) + alone.cost
+    join = Cost { dislike: costs.of_join(material.variants[route.variant], variant) }
     offer(edit routes_to[figure.end()], Route {
       ..alone,
-      cost,
+      cost: route.cost.plus(join).plus(alone.cost),
       is_new: route.is_new or alone.is_new,
       previous,
     })

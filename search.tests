@@ -6,7 +6,7 @@ import ./variants { Limits, Tone }
 type Smooth {}
 
 Smooth is Costs {
-  fn of_figure(self, _figure: Figure) -> Int { 100 }
+  fn of_figure(self, _figure: Figure) -> Cost { Cost { dislike: 100 } }
   fn of_entry(self, heard: Pitch, opening: Variant) -> Int { (opening.first_pitch() - heard).abs() }
   fn of_join(self, before: Variant, after: Variant) -> Int {
     (after.first_pitch() - before.last_note().pitch).abs()

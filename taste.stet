@@ -10,11 +10,8 @@ import ./curve { Level }
 import ./note { Note }
 import ./ornaments { Ornament }
 import ./scale { Pitch }
-import ./search { Costs, Figure }
+import ./search { Cost, Costs, Figure }
 import ./variants { Limits, Material, Recipe, Variant }
-
-// More than all of a phrase's other costs together, so it's paid only when there's no other way.
-const last_resort = 1 << 48
 
 // An earlier phrase to quote, with the recipe of each of its figures by the beat that it starts on.
 pub data Quoted { phrase: Size, recipes: Map<Int, Recipe> }
@@ -81,11 +78,15 @@ fn aims_for(setting: Setting, limits: Limits, peak: Int) -> List<Int> {
 }
 
 pub Taste is Costs {
-  fn of_figure(self, figure: Figure) -> Int {
+  fn of_figure(self, figure: Figure) -> Cost {
     each_beat =
       @of_shape(figure) + @of_ornament(figure) + @of_register(figure) + @of_staleness(figure)
     once = @of_opening(figure) + @of_straying(figure) + @of_meter(figure) + @of_close(figure)
-    figure.beats * each_beat + once + @of_clashes(figure)
+    Cost {
+      misses_opening: @misses_opening(figure),
+      wrong_ticks: if @setting.backing is some(backing) { figure.wrong_ticks(backing) } else { 0 },
+      dislike: figure.beats * each_beat + once + @of_clashes(figure),
+    }
   }
 
   // A phrase's ending is often far from the register that the next one aims for, so this join needs
@@ -147,22 +148,24 @@ fn dislike(seed: u64, subject: Int, limit: Int) -> Int {
 }
 
 // The first phrase should open with the motif just as it was given, and a quotation as its source
-// does. Any other should state the whole idea before breaking it up, often upside down for
-// contrast.
-fn Taste.of_opening(self, figure: Figure) -> Int {
-  if figure.start > 0 { return 0 }
-
-  if @setting.quoted is some(quoted) {
-    return if quoted.has_shape_of(figure) { 0 } else { last_resort }
-  }
+// does.
+fn Taste.misses_opening(self, figure: Figure) -> Bool {
+  if figure.start > 0 { return false }
+  if @setting.quoted is some(quoted) { return not quoted.has_shape_of(figure) }
 
   recipe = figure.variant.recipe
   is_as_given = not (@is_fragment(figure) or recipe.shape.is_flipped)
     and recipe.shift == 0
     and recipe.ornament is :plain
+  @setting.phrase == 0 and not is_as_given
+}
+
+// A fresh phrase should state the whole idea before breaking it up, often upside down for contrast.
+fn Taste.of_opening(self, figure: Figure) -> Int {
+  if figure.start > 0 or @setting.quoted is not none { return 0 }
+
   60 * @material.notes_dropped(figure.variant)
-    + (if recipe.shape.is_flipped == @opens_flipped { 0 } else { 100 })
-    + if @setting.phrase == 0 and not is_as_given { last_resort } else { 0 }
+    + if figure.variant.recipe.shape.is_flipped == @opens_flipped { 0 } else { 100 }
 }
 
 // A quotation should have its source's shapes, if it can at the same pitch.

@@ -65,7 +65,7 @@ test "more often than not, a later phrase would rather open upside down" {
 // What it costs to hold one pitch from the beat `start`, in a phrase that's played over a C chord.
 fn clash_cost(pitch: Pitch, start: Int, beats: Int, bar: Int = 4, heard_at: [Int] = [0]) -> Int {
   chart = Chart.new(Harmony { beats_per_bar: bar, chords: [Chord.major(60, bar)] })
-  backing = Backing.new(chart, heard_at, 8)
+  backing = Backing.new(chart, song().scale, heard_at, 8)
   material = sample_material()
   levels = List<Level>.filled(8, 40)
   note = VariantNote { start: 0, ticks: beat, pitch, motif_note: 0, detour: 0 }

@@ -219,7 +219,11 @@ pub fn ways_to_fill(brief: Brief, phrase: Int) -> List<Way> {
 
   variants.filter(variant => can_open(brief, phrase, variant)).flat_map(variant => {
     finishes_from(brief, variant, outline.beats, outline.ending, demands, finishes)
-      .map(each => Way { opening: variant.recipe, sound: each.sound, wrong_ticks: each.wrong_ticks })
+      .map(each => Way {
+        opening: variant.recipe,
+        sound: each.sound,
+        wrong_ticks: each.wrong_ticks,
+      })
   })
 }
 
