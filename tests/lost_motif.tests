@@ -1,0 +1,41 @@
+// A motif that leaps too far is refused, since a melody would have to leave it out.
+
+import motifs { Brief, Limits, Melody, Pitch, Ticks, fresh }
+import ./model { sound_of }
+import ./samples { with_motif }
+
+const octave_motif: List<(Pitch, Ticks)> = [
+  (60, 960),
+  (72, 960),
+  (71, 480),
+  (67, 240),
+  (69, 240),
+  (71, 480),
+  (72, 480),
+]
+
+fn leaping(motif: [(Pitch, Ticks)], max_leap: Size) -> Brief {
+  Brief { ..with_motif(motif, [fresh(16, 60)]), limits: Limits { low: 55, high: 79, max_leap } }
+}
+
+fn refusal_of(brief: Brief, seed: Int) -> Text {
+  _ = Melody.grow(brief, seed) catch problem { return "{problem}" }
+  "none"
+}
+
+test "a motif is refused at the first note that it reaches by too large a leap" (seed: Int) {
+  expect refusal_of(leaping(octave_motif, each(7, 11)), seed)
+    == "note 1 of the motif is reached by a leap that's larger than allowed"
+  expect refusal_of(leaping([(72, 480), (71, 480), (62, 480), (72, 480)], 7), seed)
+    == "note 2 of the motif is reached by a leap that's larger than allowed"
+}
+
+test "a motif is refused even if a shift would narrow its leap" (seed: Int) {
+  expect refusal_of(leaping([(60, 480), (64, 480)], 3), seed)
+    == "note 1 of the motif is reached by a leap that's larger than allowed"
+}
+
+test "a motif may leap by just the limit" (seed: Int) {
+  notes = Melody.grow(leaping(octave_motif, 12), seed).notes()
+  expect sound_of(notes[..7]) == octave_motif.map(((pitch, ticks)) => (Int(pitch), Int(ticks)))
+}
