@@ -33,6 +33,7 @@ pub type BriefError =
   | source_not_earlier(Size)
   | nothing_fits(Size)
   | chord_not_in_scale(Size)
+  | motif_leap_too_large(Size)
 
 BriefError is Shown {
   fn text(self) -> Text {
@@ -47,6 +48,8 @@ BriefError is Shown {
       :nothing_fits(phrase) =>
         "no variants fill phrase {phrase} and reach its ending within the limits"
       :chord_not_in_scale(chord) => "chord {chord} has no note in the scale"
+      :motif_leap_too_large(note) =>
+        "note {note} of the motif is reached by a leap that's larger than allowed"
     }
   }
 }
@@ -86,7 +89,15 @@ pub spec fn has_mistake(wanted: Brief, mistake: BriefError) -> Bool {
     :chord_not_in_scale(number) => wanted.harmony is some(given)
       and given.chords.get(number) is some(chord)
       and not shares_note(chord, wanted.scale)
+    :motif_leap_too_large(note) => is_leapt_to(wanted, note)
+      and every earlier in 0..note { not is_leapt_to(wanted, earlier) }
   }
+}
+
+// Whether the motif reaches this note by a leap that's too large.
+pub spec fn is_leapt_to(wanted: Brief, note: Int) -> Bool {
+  1 <= note < wanted.motif.size
+    and (wanted.motif[note].pitch - wanted.motif[note - 1].pitch).abs() > wanted.limits.max_leap
 }
 
 // Finds every mistake that can be seen without a search.
@@ -94,6 +105,10 @@ pub fn Brief.check(self) fails BriefError {
   claim if succeeds { refers_backward(@plan) }
   claim if succeeds {
     every mistake: BriefError { not has_mistake(self, mistake) }
+  }
+
+  claim if succeeds {
+    every note in 0..@motif.size { not is_leapt_to(self, note) }
   }
 
   claim if fails BriefError(mistake) { has_mistake(self, mistake) }

@@ -1,6 +1,6 @@
 // A finished melody.
 
-import ./brief { Brief, BriefError, Outline, has_mistake, refers_backward }
+import ./brief { Brief, BriefError, Outline, has_mistake, is_leapt_to, refers_backward }
 import ./chart
 import ./grower { Grower }
 import ./harmony { Harmony, HeardChord, are_heard }
@@ -63,6 +63,11 @@ pub fn Melody.grow(take brief: Brief, seed: Int) -> Melody fails BriefError uses
 
   claim if succeeds or fails :nothing_fits(_) {
     every mistake: BriefError { not has_mistake(old brief, mistake) }
+  }
+
+  // The limit on leaps never shuts the motif out of its own melody.
+  claim if succeeds or fails :nothing_fits(_) {
+    every i in 0..(old brief).motif.size { not is_leapt_to(old brief, i) }
   }
 
   brief.check()
