@@ -25,6 +25,8 @@ None.
 
 ## Other rules
 - A motif has no rests, and nor does a melody. A motif outside the range is shifted into it.
+- A motif's leaps are judged as it's given, so one that's too large is refused even if a shift would
+  narrow it. Any other mistake in the brief is named first.
 - Shifts and flips are by steps of the scale, and a flip is around the motif's first note.
 - Shortening keeps the motif's head or its tail. A single note of a longer motif may only close a
   phrase.

@@ -61,7 +61,7 @@ chords and the motif's notes are numbered from 0.
 
 | In a brief | What it is |
 |-|-|
-| `motif` | The notes to grow from, which have to be in the scale. |
+| `motif` | The notes to grow from, which have to be in the scale. A leap among them that's larger than `max_leap` is refused as `motif_leap_too_large`, with the first note that's reached by one. |
 | `scale` | `Scale.major`, `minor` or `pentatonic` on a tonic, or any other, as in `Scale.new(62, [0, 2, 3, 5, 7, 9, 10])`. |
 | `limits` | The lowest and highest pitch, and the most semitones from one note to the next. |
 | `plan` | `fresh` grows a phrase from the motif. `quote` starts out as an earlier phrase did, and finds its own way to its ending. `repeat` is identical to an earlier phrase. |
@@ -151,7 +151,7 @@ keep the motif's order and rhythm, how far an ornament strays, and the rest of a
 The compiler also makes sure that growing, regrowing and changing an ending use no clock, file or
 outside randomness.
 
-**Tested against a plain model** (tests/model.tests), on generated briefs and on some 500 cramped
+**Tested against a plain model** (tests/model.tests), on generated briefs and on some 600 cramped
 ones, with and without a harmony:
 - `nothing_fits` and `no_alternative` are given just when there's no way, and a regrown phrase
   sounds different.

@@ -131,6 +131,12 @@ pub fn Brief.check(self) fails BriefError {
       and given.chords.find_where(chord => not chord.has_note_in(@scale)) is some(number) {
     fail :chord_not_in_scale(number)
   }
+
+  for note in 1..@motif.size {
+    if not @limits.allows_leap(@motif[note - 1].pitch, @motif[note].pitch) {
+      fail :motif_leap_too_large(note)
+    }
+  }
 }
 
 // A phrase's place in the melody, starting on the beat `start`. `original` is the grown phrase that

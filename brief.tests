@@ -22,6 +22,8 @@ test "each mistake in a brief is named" {
   expect problem_with(Brief { ..brief, motif: [] }) == "the motif has no notes"
   expect problem_with(Brief { ..brief, scale: Scale.major(62) })
     == "note 0 of the motif isn't in the scale"
+  expect problem_with(Brief { ..brief, motif: brief.motif + [Tone { pitch: 67, ticks: 480 }] })
+    == "note 1 of the motif is reached by a leap that's larger than allowed"
   expect problem_with(Brief { ..brief, limits: Limits { ..brief.limits, low: 73 } })
     == "the lowest pitch allowed is above the highest"
   expect problem_with(Brief { ..brief, intensity: [] }) == "the intensity curve has no points"

@@ -3,7 +3,7 @@ import motifs {
   repeat,
 }
 import ./oracle { expect_lawful }
-import ./samples { with_plan }
+import ./samples { tones, with_plan }
 
 test "a long chain of quotations grows, and is regrown and given a new ending from its head" {
   set_time_limit(120s)
@@ -97,5 +97,9 @@ test "well-known motifs grow in a singer's range, whatever the endings" {
     intensity: [0, 100, 0],
   }
 
-  expect_lawful(Melody.grow(brief, 1))
+  if brief.motif == tones(twinkle) and brief.limits.max_leap == 5 {
+    expect Melody.grow(brief, 1) fails :motif_leap_too_large(2)
+  } else {
+    expect_lawful(Melody.grow(brief, 1))
+  }
 }

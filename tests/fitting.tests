@@ -46,12 +46,12 @@ test "a cramped brief with a harmony is refused just when a phrase has no way to
   for seed, brief in cramped_briefs_over_chords() { expect_grown_if_possible(brief, seed) }
 }
 
-// The motif's leap is too large, so only one of its notes can be used, and it has to be held.
+// The range has room for only one of the motif's notes, and that has to be held.
 fn one_held_note(first_ticks: Int, beats: Int) -> Brief {
   Brief {
     ..with_plan([fresh(beats, 60)]),
     motif: [Tone { pitch: 72, ticks: first_ticks }, Tone { pitch: 60, ticks: 480 }],
-    limits: Limits { low: 60, high: 60, max_leap: 0 },
+    limits: Limits { low: 60, high: 60, max_leap: 12 },
   }
 }
 

@@ -18,21 +18,14 @@ fn leaping(motif: [(Pitch, Ticks)], max_leap: Size) -> Brief {
   Brief { ..with_motif(motif, [fresh(16, 60)]), limits: Limits { low: 55, high: 79, max_leap } }
 }
 
-fn refusal_of(brief: Brief, seed: Int) -> Text {
-  _ = Melody.grow(brief, seed) catch problem { return "{problem}" }
-  "none"
-}
-
 test "a motif is refused at the first note that it reaches by too large a leap" (seed: Int) {
-  expect refusal_of(leaping(octave_motif, each(7, 11)), seed)
-    == "note 1 of the motif is reached by a leap that's larger than allowed"
-  expect refusal_of(leaping([(72, 480), (71, 480), (62, 480), (72, 480)], 7), seed)
-    == "note 2 of the motif is reached by a leap that's larger than allowed"
+  expect Melody.grow(leaping(octave_motif, each(7, 11)), seed) fails :motif_leap_too_large(1)
+  two_leaps = leaping([(72, 480), (71, 480), (62, 480), (72, 480)], 7)
+  expect Melody.grow(two_leaps, seed) fails :motif_leap_too_large(2)
 }
 
 test "a motif is refused even if a shift would narrow its leap" (seed: Int) {
-  expect refusal_of(leaping([(60, 480), (64, 480)], 3), seed)
-    == "note 1 of the motif is reached by a leap that's larger than allowed"
+  expect Melody.grow(leaping([(60, 480), (64, 480)], 3), seed) fails :motif_leap_too_large(1)
 }
 
 test "a motif may leap by just the limit" (seed: Int) {

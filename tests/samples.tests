@@ -39,6 +39,21 @@ pub fn another_ending(brief: Brief, phrase: Int) -> Pitch {
   allowed[allowed.count(pitch => pitch <= outline_of(brief, phrase).ending) % allowed.size]
 }
 
+// A motif that leaps too far is refused, so this draws each such note in, to the nearest of the
+// scale's that's allowed.
+fn with_leaps_drawn_in(take brief: Brief) -> Brief {
+  for i in 1..brief.motif.size {
+    allowed = List.filled_by(128, pitch => Pitch(pitch)).filter(pitch => {
+      brief.scale.has(pitch) and (pitch - brief.motif[i - 1].pitch).abs() <= brief.limits.max_leap
+    })
+
+    brief.motif[i].pitch = allowed.min_by(pitch => (pitch - brief.motif[i].pitch).abs())
+      else panic("the note before is allowed")
+  }
+
+  brief
+}
+
 // A phrase and its quotation, with so little room that each often has only a few ways to be filled,
 // or one, or none. Drawn briefs seldom come that close.
 pub fn cramped_briefs() -> List<Brief> {
@@ -52,15 +67,15 @@ pub fn cramped_briefs() -> List<Brief> {
   ]
   var briefs = List<Brief>()
   for motif in motifs {
-    for (high, max_leap) in [(60, 0), (62, 0), (62, 2), (64, 2), (65, 4)] {
+    for (high, max_leap) in [(60, 0), (60, 4), (62, 0), (62, 2), (64, 2), (65, 4)] {
       for beats in 1..=6 {
         for (ending, quotation_beats) in [(60, 7 - beats), (high, beats), (60, beats + 2)] {
-          briefs.push(Brief {
+          briefs.push(with_leaps_drawn_in(Brief {
             motif: motif.map(((pitch, ticks)) => Tone { pitch, ticks }),
             scale: Scale.major(60),
             limits: Limits { low: 60, high, max_leap },
             plan: [fresh(beats, ending), quote(0, quotation_beats, high)],
-          })
+          }))
         }
       }
     }
@@ -150,7 +165,7 @@ pub fn Draft.brief(self) -> Brief {
     })
   }
 
-  Brief {
+  with_leaps_drawn_in(Brief {
     motif: ([@first_tone].list() + @tones).map(((degree, length)) => Tone {
       pitch: pitches[degree],
       ticks: ticks_of(length),
@@ -159,7 +174,7 @@ pub fn Draft.brief(self) -> Brief {
     limits: Limits { low: pitches[0] - @room, high: pitches[7] + @room, max_leap: 9 - @tightness },
     plan,
     intensity: @intensity,
-  }
+  })
 }
 
 // The makings of a brief that a Draft never gives: any scale, any rhythm, and a narrow range
@@ -197,7 +212,7 @@ pub fn OddDraft.brief(self) -> Brief {
   }
 
   motif = @tones.map(((degree, ticks)) => Tone { pitch: pitches[degree % pitches.size], ticks })
-  Brief { motif, scale, limits, plan, intensity: @intensity }
+  with_leaps_drawn_in(Brief { motif, scale, limits, plan, intensity: @intensity })
 }
 
 // The makings of either kind of brief, over any bars and chords that pass its check.
