@@ -1,5 +1,5 @@
-import motifs { Brief, Level, Melody, Note, fresh, repeat }
-import ./samples { with_plan }
+import motifs { Brief, Level, Melody, Note, Pitch, Ticks, fresh, repeat }
+import ./samples { rising_motif, with_motif, with_plan }
 
 fn mean_pitch(notes: [Note]) -> Int {
   notes.sum(note => note.pitch * note.ticks) / notes.sum(note => note.ticks)
@@ -43,4 +43,43 @@ test "a melody that's left without a curve is a steady 40" {
 test "a repeat keeps the intensity of its first hearing" {
   melody = Melody.grow(Brief { ..with_plan([fresh(8, 60), repeat(0)]), intensity: [0, 100] }, 1)
   expect melody.phrases[1] == melody.phrases[0]
+}
+
+fn two_phrases(motif: [(Pitch, Ticks)]) -> Brief {
+  with_motif(motif, [fresh(16, 62), fresh(16, 60)])
+}
+
+// The notes that this many seeds give in all, at a steady level.
+fn notes_at(level: Level, brief: Brief, seeds: Size) -> Int {
+  steady = Brief { ..brief, intensity: [level] }
+  List.filled_by(seeds, seed => Int(Melody.grow(steady, seed).notes().size)).sum()
+}
+
+fn notes_by_level(brief: Brief, seeds: Size) -> List<Int> {
+  [0, 20, 40, 65, 80, 100].map(level => notes_at(level, brief, seeds))
+}
+
+// No level may be over 3% thinner than any lower one.
+fn expect_no_thinning(counts: [Int]) {
+  for i, count in counts {
+    for lower in counts[..i] { expect 100 * count >= 97 * lower }
+  }
+}
+
+const two_quarters: List<(Pitch, Ticks)> = [(60, 480), (62, 480)]
+const short_notes: List<(Pitch, Ticks)> = [(60, 120), (57, 120), (60, 480), (64, 120)]
+
+test "the climax is the busiest, and far busier than the calm" {
+  set_time_limit(120s)
+  counts = notes_by_level(two_phrases(each(rising_motif, two_quarters, short_notes)), 100)
+  expect_no_thinning(counts)
+  expect 10 * counts[5] >= 13 * counts[0]
+}
+
+// This keeps a busier climax from being bought with a busier calm.
+test "a calm melody has few notes" {
+  set_time_limit(120s)
+  (motif, usual) = each((rising_motif, 3262), (two_quarters, 2976), (short_notes, 5502))
+  expect notes_at(0, two_phrases(motif), 100) <= usual
+  expect 100 * notes_at(20, two_phrases(motif), 100) <= 105 * usual
 }
