@@ -1,4 +1,5 @@
-import motifs { Brief, Level, Melody, Note, Pitch, Ticks, fresh, repeat }
+import motifs { Brief, Chord, Harmony, Level, Melody, Note, Pitch, Ticks, fresh, quote, repeat }
+import random
 import ./samples { rising_motif, with_motif, with_plan }
 
 fn mean_pitch(notes: [Note]) -> Int {
@@ -82,4 +83,29 @@ test "a calm melody has few notes" {
   (motif, usual) = each((rising_motif, 3262), (two_quarters, 2976), (short_notes, 5502))
   expect notes_at(0, two_phrases(motif), 100) <= usual
   expect 100 * notes_at(20, two_phrases(motif), 100) <= 105 * usual
+}
+
+// A motif of one to six notes, some of which can be decorated and some not. It's drawn from a fixed
+// number, so that the means below are the same on every run.
+fn drawn_motif(number: Int) -> List<(Pitch, Ticks)> {
+  pitches: [Pitch; 5] = [60, 62, 64, 65, 67]
+  lengths: [Ticks; 10] = [10, 120, 120, 160, 240, 313, 480, 480, 720, 960]
+  var rng = random.new(number)
+  List.filled_by(1 + number % 6, _ => (pitches[rng.below(5)], lengths[rng.below(10)]))
+}
+
+test "raising the intensity doesn't thin the melody, whatever the motif" {
+  set_time_limit(120s)
+  expect_no_thinning(notes_by_level(two_phrases(drawn_motif(each(0..36))), 25))
+}
+
+test "nor does it over chords, in a quotation" {
+  set_time_limit(120s)
+  chords = [Chord.major(60, 4), Chord.minor(57, 4), Chord.major(53, 4), Chord.major(55, 4)]
+  brief = Brief {
+    ..with_motif(drawn_motif(each(36..48)), [fresh(16, 62), quote(0, 16, 67)]),
+    harmony: Harmony { beats_per_bar: 4, chords },
+  }
+
+  expect_no_thinning(notes_by_level(brief, 25))
 }
