@@ -41,6 +41,9 @@ None.
 - A note's velocity follows the curve on the beat where it starts, from 44 at level 0 to 110 at
   level 100. Without a harmony, the first note of each variant gets 8 more. With one, each note
   that's struck just as a bar begins does.
+- A higher intensity favors whichever variants have the most notes to the beat, so a climax leans on
+  the motif's quickest part. Levels up to 20 are all about as calm as each other. Among them the
+  change of register can cost a motif of long notes a few percent of its notes.
 - A repeat keeps the intensity and the accents of its first hearing, wherever its own bar lines
   fall.
 - A note, a phrase, a chord or a bar lasts at most 2^28 - 1 ticks (559,240 beats), the longest wait

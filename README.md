@@ -65,7 +65,7 @@ chords and the motif's notes are numbered from 0.
 | `scale` | `Scale.major`, `minor` or `pentatonic` on a tonic, or any other, as in `Scale.new(62, [0, 2, 3, 5, 7, 9, 10])`. |
 | `limits` | The lowest and highest pitch, and the most semitones from one note to the next. |
 | `plan` | `fresh` grows a phrase from the motif. `quote` starts out as an earlier phrase did, and finds its own way to its ending. `repeat` is identical to an earlier phrase. |
-| `intensity` | Levels from 0 to 100, spread evenly over the melody. Higher ones make it higher, busier and louder. If it's left out, it's a steady 40. |
+| `intensity` | Levels from 0 to 100, spread evenly over the melody. Higher ones make it higher, louder and, on average over seeds, busier, until the motif can get no busier. If it's left out, it's a steady 40. |
 | `harmony` | The beats in a bar, and any chords, which go round until the melody ends. A chord is `Chord.major(root, beats)`, `Chord.minor(root, beats)` or any other, as in `Chord { root: 55, semitones: [0, 4, 7, 10], beats: 2 }`. Whenever a bar or a chord starts, the note that's sounding is one of the chord's. It may be left out. |
 
 | Call | What it does |
@@ -167,7 +167,7 @@ ones, with and without a harmony:
 
 **Tested on samples:** that the rest of a note's ancestry is true, that a quotation follows its
 source beyond the opening, that joins are smooth within a phrase and between two, that a higher
-intensity is higher and busier, that variants prefer to keep within the bars and weak beats prefer
-the chord's notes, that the named scales and triads have the right notes, that briefs grow and
-regrow as they did before harmonies and changes of ending were added, and that a seed repeats its
-melody while other seeds give others. Whether it sounds good isn't tested.
+intensity is higher and busier, and on average never over 3% thinner for some 50 motifs, that
+variants prefer to keep within the bars and weak beats prefer the chord's notes, that the named
+scales and triads have the right notes, and that a seed repeats its melody while other seeds give
+others. Whether it sounds good isn't tested.

@@ -52,7 +52,8 @@ pub type Taste {
   opens_flipped: Bool,
   mood_seed: u64,
   whim_seeds: List<u64>,
-  aims: List<Int>,  // The pitch that each beat should be near.
+  aims: List<Int>,    // The pitch that each beat should be near.
+  note_spacing: Int,  // The mean ticks from one note to the next in the busiest variant.
 }
 
 pub fn Taste.new(material: Material, setting: Setting, seed: Int) -> Taste {
@@ -62,7 +63,10 @@ pub fn Taste.new(material: Material, setting: Setting, seed: Int) -> Taste {
   mood_seed = rng.next()
   whim_seeds = List.filled_by(beats, _ => rng.next())
   aims = aims_for(setting, material.limits, rng.below(beats))
-  Taste { material, setting, beats, opens_flipped, mood_seed, whim_seeds, aims }
+
+  // With no variants, there's no figure to judge.
+  note_spacing = material.variants.map(each => each.beats() * beat / each.notes.size).min() else 0
+  Taste { material, setting, beats, opens_flipped, mood_seed, whim_seeds, aims, note_spacing }
 }
 
 // The tune climbs with the intensity, and arches over one beat of each phrase. It uses only the
@@ -85,7 +89,7 @@ pub Taste is Costs {
     Cost {
       misses_opening: @misses_opening(figure),
       wrong_ticks: if @setting.backing is some(backing) { figure.wrong_ticks(backing) } else { 0 },
-      dislike: figure.beats * each_beat + once + @of_clashes(figure),
+      dislike: figure.beats * each_beat + once + @of_clashes(figure) - @credit_for_notes(figure),
     }
   }
 
@@ -110,7 +114,16 @@ table of_interval(semitones: Int) -> Int {
   else   => 4 * semitones.abs()
 }
 
-// Fragments press forward, so they suit high intensity and the second half of a phrase.
+// Every note earns a credit that grows with the intensity, whichever shape or ornament has it. That
+// has to outweigh the level's other effects, such as on the register, or they'd thin some motifs
+// out. Whatever the motif, its busiest variant earns 6 a beat at level 20, and 70 at level 100.
+fn Taste.credit_for_notes(self, figure: Figure) -> Int {
+  level = @level(figure)
+  level * (level + 40) * figure.variant.notes.size * @note_spacing / (200 * beat)
+}
+
+// Fragments press forward, so they suit the second half of a phrase. They suit high intensity too,
+// unless they're thinner than the motif.
 fn Taste.of_shape(self, figure: Figure) -> Int {
   shape = figure.variant.recipe.shape
   shape_number = 2 * (shape.first + shape.last) + if shape.is_flipped { 1 } else { 0 }
@@ -118,18 +131,22 @@ fn Taste.of_shape(self, figure: Figure) -> Int {
     dislike(@mood_seed, shape_number, 16) + dislike(@whim_seeds[figure.start], shape_number, 28)
   if not @is_fragment(figure) { return fancy }
 
-  fancy + 20 - @level(figure) / 6 - if 2 * figure.start >= @beats { 6 } else { 0 }
+  is_thin = figure.variant.notes.size * @material.motif_beats < @material.motif_size * figure.beats
+  urge = if is_thin { 0 } else { @level(figure) / 6 }
+  fancy + 20 - urge - if 2 * figure.start >= @beats { 6 } else { 0 }
 }
 
+// An ornament is out of place below its level. Above that, only the notes that it adds count, since
+// which one adds the most depends on the motif.
 fn Taste.of_ornament(self, figure: Figure) -> Int {
   ornament = figure.variant.recipe.ornament
 
   // Shapes have the numbers from 0 up.
   whim = dislike(@whim_seeds[figure.start], -1 - Int(ornament), 10)
-  whim + (best_level(ornament) - @level(figure)).abs() / 3
+  whim + max(level_for(ornament) - @level(figure), 0) / 3
 }
 
-table best_level(ornament: Ornament) -> Level {
+table level_for(ornament: Ornament) -> Level {
   :plain   => 20
   :passing => 55
   :mordent => 65

@@ -1,6 +1,5 @@
-// Harmonies, and then changes of ending, were each added on the promise that the briefs of the time
-// would grow and regrow as before. These fingerprints were taken beforehand. A later version is
-// free to retune the preferences, and then takes them again.
+// These fingerprints catch a change to what briefs grow and regrow that nobody meant to make. A
+// version that retunes the preferences takes them again.
 
 import motifs { Brief, Chord, Harmony, Melody, Tone, fresh, quote, repeat }
 import ./samples { cramped_briefs, cramped_briefs_over_chords, song, with_plan }
@@ -30,8 +29,8 @@ fn fingerprint(briefs: [Brief]) -> Int {
   hash
 }
 
-test "a song without a harmony grows and regrows as it always has" {
-  expect fingerprint(List.filled(10, song())) == 951_728_390
+test "a song without a harmony grows and regrows as it did" {
+  expect fingerprint(List.filled(10, song())) == 626_337_390
 }
 
 test "so does one whose phrases don't start on the motif's own bar lines" {
@@ -41,21 +40,21 @@ test "so does one whose phrases don't start on the motif's own bar lines" {
     intensity: [0, 100, 30],
   }
 
-  expect fingerprint(List.filled(10, brief)) == 325_518_486
+  expect fingerprint(List.filled(10, brief)) == 299_725_372
 }
 
 test "so do the cramped briefs, with the same refusals" {
   set_time_limit(120s)
-  expect fingerprint(cramped_briefs()) == 222_636_045
+  expect fingerprint(cramped_briefs()) == 493_544_044
 }
 
-test "a song over a harmony grows and regrows as it always has" {
+test "a song over a harmony grows and regrows as it did" {
   harmony = Harmony { beats_per_bar: 4, chords: [Chord.major(60, 4), Chord.major(67, 4)] }
   brief = Brief { ..with_plan([fresh(8, 67), repeat(0), fresh(16, 62), quote(0, 12, 60)]), harmony }
-  expect fingerprint(List.filled(10, brief)) == 217_552_018
+  expect fingerprint(List.filled(10, brief)) == 313_458_866
 }
 
 test "so do the cramped briefs over harmonies, with the same refusals" {
   set_time_limit(120s)
-  expect fingerprint(cramped_briefs_over_chords()) == 498_889_319
+  expect fingerprint(cramped_briefs_over_chords()) == 343_789_935
 }
