@@ -6,6 +6,7 @@ import motifs {
 }
 import ./model { Sound, outline_of, sound_of }
 import ./oracle { expect_lawful }
+import ./samples { rising_motif, with_motif }
 
 fn in_one_octave(motif: [(Pitch, Ticks)], plan: [Part], max_leap: Size = 12) -> Brief {
   Brief {
@@ -148,4 +149,40 @@ test "a refused ending says what's wrong" {
   expect "{EditError.ending_out_of_range(2)}"
     == "the new ending of phrase 2 is outside the allowed range"
   expect "{EditError.nothing_fits(3)}" == "nothing fits if phrase 3 ends on that note"
+}
+
+fn refusal_of(edit melody: Melody, phrase: Int, ending: Pitch, seed: Int) -> Text {
+  _ = melody.change_ending(phrase, ending, seed) catch problem { return "{problem}" }
+  "none"
+}
+
+test "the first phrase that starts too far from a new ending is named" (seeds: (Int, Int)) {
+  plan = [fresh(1, 60), fresh(1, 62), repeat(0), fresh(1, 55)]
+  before = Melody.grow(with_motif([(60, 1920)], plan), seeds.0)
+  var melody = copy before
+  expect refusal_of(edit melody, 0, 64, seeds.1)
+    == "phrase 3 starts too large a leap from the new ending of phrase 0"
+  expect refusal_of(edit melody, 2, 71, seeds.1)
+    == "phrase 1 starts too large a leap from the new ending of phrase 2"
+  expect melody.change_ending(0, 81, seeds.1) fails :ending_out_of_range(0)
+  expect melody == before
+  expect melody.change_ending(0, 62, seeds.1) == [0, 2]
+}
+
+fn song(third_ending: Pitch) -> Brief {
+  with_motif(rising_motif, [fresh(16, 62), quote(0, 16, 60), fresh(16, third_ending), repeat(1)])
+}
+
+test "a repeat that's in the way is named, whether or not it's locked" (seeds: (Int, Int)) {
+  var melody = Melody.grow(song(67), seeds.0)
+  if each(false, true) { melody.lock(3) }
+
+  if melody.phrases[3][0].pitch < 67 {
+    expect refusal_of(edit melody, 2, 74, seeds.1)
+      == "phrase 3 starts too large a leap from the new ending of phrase 2"
+  } else {
+    expect melody.change_ending(2, 74, seeds.1) == [2]
+  }
+
+  expect_lawful(Melody.grow(song(74), seeds.0))
 }
