@@ -27,7 +27,8 @@ pub type Melody {
 
 Melody is Equal
 
-// Why a melody can't be changed as asked. Each case holds the number that was given.
+// Why a melody can't be changed as asked. Each case holds the number that was given, and
+// `next_too_far` then has that of the first phrase that's in the way of a new ending.
 pub type EditError =
   | no_such_phrase(Int)
   | locked(Int)
@@ -35,6 +36,7 @@ pub type EditError =
   | ending_not_in_scale(Int)
   | ending_out_of_range(Int)
   | nothing_fits(Int)
+  | next_too_far(Int, Size)
 
 EditError is Shown {
   fn text(self) -> Text {
@@ -46,6 +48,8 @@ EditError is Shown {
       :ending_out_of_range(phrase) =>
         "the new ending of phrase {phrase} is outside the allowed range"
       :nothing_fits(phrase) => "nothing fits if phrase {phrase} ends on that note"
+      :next_too_far(phrase, next) =>
+        "phrase {next} starts too large a leap from the new ending of phrase {phrase}"
     }
   }
 }
@@ -214,8 +218,15 @@ pub fn Melody.change_ending(edit self, phrase: Int, ending: Pitch, seed: Int) ->
     fails :ending_not_in_scale(named) and named == phrase
   } else if not (was.limits.low <= ending <= was.limits.high) {
     fails :ending_out_of_range(named) and named == phrase
+  } else if is_same {
+    succeeds
+  } else if any i in 0..was.plan.size { is_in_the_way(old self, original, ending, i) } {
+    fails :next_too_far(named, next)
+      and named == phrase
+      and is_in_the_way(old self, original, ending, next)
+      and every i in 0..next { not is_in_the_way(old self, original, ending, i) }
   } else {
-    succeeds or (not is_same and fails :nothing_fits(named) and named == phrase)
+    succeeds or (fails :nothing_fits(named) and named == phrase)
   }
 
   is_reached = @reached_by_edit(phrase)
@@ -238,6 +249,15 @@ pub fn Melody.change_ending(edit self, phrase: Int, ending: Pitch, seed: Int) ->
   @brief = brief
   @phrases = phrases
   reach.numbers_of(is_reached)
+}
+
+// Whether a phrase comes just after a place where the original is heard, would stay as it is, and
+// starts too large a leap from this ending.
+spec fn is_in_the_way(melody: Melody, original: Int, ending: Pitch, phrase: Int) -> Bool {
+  1 <= phrase < melody.phrases.size
+    and reach.first_hearing(melody.brief.plan, phrase - 1) == original
+    and not reach.is_due(melody.brief.plan, melody.is_locked, original, phrase)
+    and (melody.phrases[phrase][0].pitch - ending).abs() > melody.brief.limits.max_leap
 }
 
 // The search joins a phrase onto the ending before it. One that stays as it was had no such chance,

@@ -260,9 +260,11 @@ fn expect_true_endings(briefs: [Brief]) {
     }
   }
 
-  for outcome in [Outcome.changed, :same, :no_way, :no_join] {
+  for outcome in [Outcome.changed, :same, :no_way] {
     expect outcomes.count(each => each == outcome) >= 10
   }
+
+  expect outcomes.count(each => each is :no_join(_)) >= 10
 }
 
 // Every pitch in the range, and two on either side of it.
@@ -272,9 +274,9 @@ fn pitches_near(limits: Limits) -> List<Pitch> {
     .filter(pitch => limits.low - 2 <= pitch <= limits.high + 2)
 }
 
-// What comes of asking for an ending. Nothing fits if a phrase that's due has `no_way` to be
-// filled, or if there's `no_join` into one that stays.
-type Outcome = locked | not_in_scale | out_of_range | same | no_way | no_join | changed
+// What comes of asking for an ending. There may be `no_join` into a phrase that stays, or else
+// `no_way` to fill one that's due.
+type Outcome = locked | not_in_scale | out_of_range | same | no_join(Size) | no_way | changed
 
 fn outcome_of(melody: Melody, locked: Set<Int>, phrase: Int, ending: Pitch) -> Outcome {
   brief = melody.brief
@@ -285,12 +287,12 @@ fn outcome_of(melody: Melody, locked: Set<Int>, phrase: Int, ending: Pitch) -> O
   if outline_of(brief, phrase).ending == ending { return :same }
 
   wanted = with_ending(brief, phrase, ending)
-  if due.any(i => ways_to_fill(wanted, first_hearing(wanted, i)).is_empty()) { return :no_way }
   for i in 1..brief.plan.size {
     leap = melody.phrases[i][0].pitch - outline_of(wanted, i - 1).ending
-    if not due.has(i) and leap.abs() > brief.limits.max_leap { return :no_join }
+    if not due.has(i) and leap.abs() > brief.limits.max_leap { return :no_join(i) }
   }
 
+  if due.any(i => ways_to_fill(wanted, first_hearing(wanted, i)).is_empty()) { return :no_way }
   :changed
 }
 
@@ -308,7 +310,8 @@ fn expect_models_ending(
     :locked => EditError.locked(phrase)
     :not_in_scale => EditError.ending_not_in_scale(phrase)
     :out_of_range => EditError.ending_out_of_range(phrase)
-    :no_way | :no_join => EditError.nothing_fits(phrase)
+    :no_join(next) => EditError.next_too_far(phrase, next)
+    :no_way => EditError.nothing_fits(phrase)
     :same | :changed => none
   }
 
