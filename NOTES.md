@@ -22,6 +22,7 @@ None.
     nothing changes, not even the brief.
 11. I never hear a chord's wrong third where the other rules leave a way to avoid it, also after a
     regrowth or a change of ending.
+12. Each refusal is given just when it's true, and changes nothing.
 
 ## Other rules
 - A motif has no rests, and nor does a melody. A motif outside the range is shifted into it.
@@ -73,12 +74,11 @@ None.
 - Changing an ending grows the same phrases that a regrowth would, and stops at the same locks.
   Quotations keep their own endings, and changing a repeat's ending changes its original's.
 - It's refused for the first that applies of `no_such_phrase`, `locked`, `ending_not_in_scale`,
-  `ending_out_of_range` and `nothing_fits`. Each names the phrase that was given, even if the trouble
-  is in another. If none of the first four applies and the phrase already ends on that pitch, nothing
-  changes, and the list is empty.
-- A new ending has to lead into the next phrase, wherever it's heard. If that phrase isn't grown
-  again and starts too large a leap away, it's `nothing_fits`. So it is if a quotation that's grown
-  again has no way to join on.
+  `ending_out_of_range`, `next_too_far` and `nothing_fits`. Each names the phrase that was given, even
+  if the trouble is in another. If none of the first four applies and the phrase already ends on that
+  pitch, nothing changes, and the list is empty.
+- `next_too_far` names the phrase in the way by its own number, even if it's a repeat. If a phrase
+  that's grown again has no way to join onto the new ending, that's `nothing_fits`.
 - A phrase with a new ending is grown afresh from the seed. It neither keeps nor avoids its old
   notes.
 - Bars and chords run from the melody's first beat, straight across the phrases, and the list of

@@ -75,7 +75,7 @@ chords and the motif's notes are numbered from 0.
 | `melody.chords()` | Returns the chords as they're heard, each with its `start` and `ticks`, its `root`, and its notes as `semitones` above that. |
 | `melody.phrases[i]` | Has one phrase's notes, timed from that phrase's start. |
 | `melody.regrow(i, seed)` | Makes phrase `i` sound different, grows its repeats and quotations again, and returns the numbers of all those phrases. It fails with an `EditError` if the phrase is locked or nothing else fits. |
-| `melody.change_ending(i, ending, seed)` | Grows phrase `i` again to end on another pitch, which `melody.brief` has from then on. It grows the same phrases as `regrow` and returns their numbers, or an empty list if the phrase already ends there. Quotations keep their own endings. It fails with an `EditError` if the phrase is locked, the pitch is outside the scale or the range, or nothing fits. |
+| `melody.change_ending(i, ending, seed)` | Grows phrase `i` again to end on another pitch, which `melody.brief` has from then on. It grows the same phrases as `regrow` and returns their numbers, or an empty list if the phrase already ends there. Quotations keep their own endings. It fails with an `EditError` if the phrase is locked, the pitch is outside the scale or the range, a phrase that stays starts too far from it, or nothing fits. |
 | `melody.lock(i)`, `unlock(i)` | Keeps a phrase as it is, or lets it change again. |
 
 A repeated phrase has to fit the chords at every place where it's heard. So if `nothing_fits` names a
@@ -89,9 +89,17 @@ as there's a way that keeps the other rules. Opening with the motif or as a quot
 comes first, as does a regrowth's sounding different, and a wrong third never causes a refusal. Other
 clashes, as with an altered root or seventh, aren't covered.
 
-A new ending has to be within `max_leap` of the next phrase's first note, and `change_ending` leaves
-that phrase alone unless it's in the list. So if nothing fits, it may help to regrow the next phrase
-first.
+A new ending has to be within `max_leap` of the next phrase's first note, wherever it's heard, and
+`change_ending` leaves that phrase alone unless it's in the list. If it starts too far away, you get
+`next_too_far(i, next)`, with the number that you gave and that of the first phrase in the way. Then
+you can:
+- Choose an ending within `max_leap` of `melody.phrases[next][0].pitch`.
+- Put the ending in a copy of `melody.brief`, and call `Melody.grow`. That fits every phrase to it
+  if there's a way, but it's a new melody, which keeps none of your edits to the notes or your locks.
+- Unlock the phrase in the way, if only a lock keeps it out of the list, as with a locked quotation.
+
+Regrowing the phrase in the way only helps by luck. A regrowth doesn't know which ending you want,
+so it still joins onto the present one, and prefers to start a step from that.
 
 A note's `ancestry` gives the motif's note that it comes from, the recipe of its variant (which
 notes were kept, the flip, the ornament and the shift), the phrase that it was grown in, and the
@@ -135,8 +143,9 @@ it. That the search for notes keeps them isn't proved, so a bug there would be a
   refusal changes nothing, not even the brief, and names the phrase that you gave.
 - Both calls are refused as `no_such_phrase` just when there's none, and as `locked` just when the
   phrase, its original or a repeat of that is locked. After those, a new ending is refused if it's
-  outside the scale, and then if it's outside the range. The only other refusals are `no_alternative`
-  for a regrowth and `nothing_fits` for a new ending.
+  outside the scale, and then if it's outside the range. Next, it's refused as `next_too_far` just
+  when a phrase that would stay starts too far from it, and the first of those is named. The only
+  other refusals are `no_alternative` for a regrowth and `nothing_fits` for a new ending.
 - After a change of ending, the phrase, its original and all repeats of that end on the new note, and
   every other phrase ends as it did. The brief has that ending and is otherwise as it was. A regrowth
   never changes the brief, so the ending lasts.
@@ -155,8 +164,8 @@ outside randomness.
 ones, with and without a harmony:
 - `nothing_fits` and `no_alternative` are given just when there's no way, and a regrown phrase
   sounds different.
-- A new ending is refused as `nothing_fits` just when a phrase that it reaches has no way to be
-  filled, or it can't lead into a phrase that stays.
+- A new ending is refused as `nothing_fits` just when no earlier refusal applies, and a phrase that
+  it reaches has no way to be filled.
 - The melody opens with the motif, and a quotation as its source does, whenever there's a way,
   including after a regrowth or a change of ending.
 - After that, a phrase plays wrong thirds for no longer than it has to, and so not at all if there's

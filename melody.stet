@@ -10,7 +10,6 @@ import ./reach
 import ./rules
 import ./scale { Pitch }
 import ./taste { Quoted }
-import ./variants { Limits }
 
 // `phrases` has the notes of each phrase in the plan, timed from that phrase's own start.
 pub type Melody {
@@ -237,13 +236,13 @@ pub fn Melody.change_ending(edit self, phrase: Int, ending: Pitch, seed: Int) ->
   :grown(outline) = @brief.plan[root] else panic("an original isn't a repeat")
   if outline.ending == ending { return [] }
 
+  if @first_in_the_way(root, ending, is_reached) is some(next) { fail :next_too_far(phrase, next) }
+
   var brief = copy @brief
   brief.plan[root] = :grown(Outline { ..outline, ending })
   phrases = grown_again(brief, @phrases, is_reached, seed, must_differ: none) catch _ {
     fail :nothing_fits(phrase)
   }
-
-  if not kept_phrases_join(brief.limits, phrases, is_reached) { fail :nothing_fits(phrase) }
 
   check_rules(brief, phrases)
   @brief = brief
@@ -262,11 +261,14 @@ spec fn is_in_the_way(melody: Melody, original: Int, ending: Pitch, phrase: Int)
 
 // The search joins a phrase onto the ending before it. One that stays as it was had no such chance,
 // and may start too far from a new ending.
-fn kept_phrases_join(limits: Limits, phrases: [List<Note>], is_reached: [Bool]) -> Bool {
-  every i in 1..phrases.size {
-    before = phrases[i - 1]
-    is_reached[i] or limits.allows_leap(before[before.size - 1].pitch, phrases[i][0].pitch)
+fn Melody.first_in_the_way(self, original: Size, ending: Pitch, is_reached: [Bool]) -> Size? {
+  originals = reach.originals(@brief.plan)
+  for phrase in 1..@phrases.size {
+    if originals[phrase - 1] != original or is_reached[phrase] { continue }
+    if not @brief.limits.allows_leap(ending, @phrases[phrase][0].pitch) { return phrase }
   }
+
+  none
 }
 
 // Returns, for each phrase, whether an edit of this one has to grow it again.

@@ -94,6 +94,19 @@ pub fn original_of(plan: [Part], phrase: Size) -> Size {
   original
 }
 
+// Returns the original of every phrase, in one pass however long the chains of repeats are.
+pub fn originals(plan: [Part]) -> List<Size> {
+  proved require brief.refers_backward(plan)
+  claim result.size == plan.size and every i, each in result { each == first_hearing(plan, i) }
+
+  var found = List<Size>()
+  for phrase, part in plan {
+    found.push(if part is :repeat(source) { found[source] } else { phrase })
+  }
+
+  found
+}
+
 // The claims are written in terms of these definitions, which are never compiled.
 
 // Whether a phrase is `root`, or repeats or quotes it, directly or through others.

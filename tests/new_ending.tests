@@ -119,15 +119,15 @@ test "a new ending has to lead into a phrase that stays as it was" {
   if is_locked { melody.lock(1) }
 
   before = copy melody
-  expect melody.change_ending(0, 65, 1) fails :nothing_fits(0)
+  expect melody.change_ending(0, 65, 1) fails :next_too_far(0, 1)
   expect melody == before
   expect melody.change_ending(0, 64, 1) == [0]
 }
 
 test "a new ending has to lead on from its repeat too" {
   var melody = single_notes([fresh(1, 64), repeat(0), fresh(1, 60)])
-  expect melody.change_ending(0, 65, 1) fails :nothing_fits(0)
-  expect melody.change_ending(1, 65, 1) fails :nothing_fits(1)
+  expect melody.change_ending(0, 65, 1) fails :next_too_far(0, 2)
+  expect melody.change_ending(1, 65, 1) fails :next_too_far(1, 2)
 }
 
 test "a quotation that can't join onto the new ending has it refused, naming the phrase given" {
@@ -137,9 +137,12 @@ test "a quotation that can't join onto the new ending has it refused, naming the
   expect melody == before
 }
 
-test "a quotation that's grown again moves to meet the new ending" (seed: Int) {
+test "a quotation moves to meet the new ending, once it's unlocked" (seed: Int) {
   var melody = single_notes([fresh(8, 60), quote(0, 8, 60)])
   expect melody.phrases[1][0].pitch <= 64
+  melody.lock(1)
+  expect melody.change_ending(0, 72, seed) fails :next_too_far(0, 1)
+  melody.unlock(1)
   expect melody.change_ending(0, 72, seed) == [0, 1]
   expect_lawful(melody)
 }
@@ -149,21 +152,16 @@ test "a refused ending says what's wrong" {
   expect "{EditError.ending_out_of_range(2)}"
     == "the new ending of phrase 2 is outside the allowed range"
   expect "{EditError.nothing_fits(3)}" == "nothing fits if phrase 3 ends on that note"
-}
-
-fn refusal_of(edit melody: Melody, phrase: Int, ending: Pitch, seed: Int) -> Text {
-  _ = melody.change_ending(phrase, ending, seed) catch problem { return "{problem}" }
-  "none"
+  expect "{EditError.next_too_far(2, 3)}"
+    == "phrase 3 starts too large a leap from the new ending of phrase 2"
 }
 
 test "the first phrase that starts too far from a new ending is named" (seeds: (Int, Int)) {
   plan = [fresh(1, 60), fresh(1, 62), repeat(0), fresh(1, 55)]
   before = Melody.grow(with_motif([(60, 1920)], plan), seeds.0)
   var melody = copy before
-  expect refusal_of(edit melody, 0, 64, seeds.1)
-    == "phrase 3 starts too large a leap from the new ending of phrase 0"
-  expect refusal_of(edit melody, 2, 71, seeds.1)
-    == "phrase 1 starts too large a leap from the new ending of phrase 2"
+  expect melody.change_ending(0, 64, seeds.1) fails :next_too_far(0, 3)
+  expect melody.change_ending(2, 71, seeds.1) fails :next_too_far(2, 1)
   expect melody.change_ending(0, 81, seeds.1) fails :ending_out_of_range(0)
   expect melody == before
   expect melody.change_ending(0, 62, seeds.1) == [0, 2]
@@ -178,8 +176,7 @@ test "a repeat that's in the way is named, whether or not it's locked" (seeds: (
   if each(false, true) { melody.lock(3) }
 
   if melody.phrases[3][0].pitch < 67 {
-    expect refusal_of(edit melody, 2, 74, seeds.1)
-      == "phrase 3 starts too large a leap from the new ending of phrase 2"
+    expect melody.change_ending(2, 74, seeds.1) fails :next_too_far(2, 3)
   } else {
     expect melody.change_ending(2, 74, seeds.1) == [2]
   }

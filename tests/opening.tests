@@ -47,7 +47,11 @@ fn expect_best_ways(brief: Brief, seed: Int, asked: [Int]) {
 
   for phrase in asked {
     ending = another_ending(melody.brief, phrase)
-    listed = melody.change_ending(phrase, ending, seed) catch :nothing_fits(_) { continue }
+    listed = melody.change_ending(phrase, ending, seed) catch :nothing_fits(_)
+        | :next_too_far(_, _) {
+      continue
+    }
+
     for each in listed { expect_best_way(melody, each) }
   }
 }

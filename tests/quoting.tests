@@ -88,7 +88,10 @@ fn expect_true_through_edits(brief: Brief, seed: Int, pick: u8) {
   expect_true_quotations(melody, regrown)
 
   ending = another_ending(longer, asked)
-  listed = melody.change_ending(asked, ending, seed) catch :nothing_fits(_) { return }
+  listed = melody.change_ending(asked, ending, seed) catch :nothing_fits(_) | :next_too_far(_, _) {
+    return
+  }
+
   expect_true_quotations(melody, listed)
 }
 
