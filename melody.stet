@@ -363,11 +363,13 @@ pub fn Melody.notes(self) -> List<Note> {
   // The note that's heard on a strong beat belongs to the chord.
   claim promises.fits_chords(@brief, result, 0)
 
-  // Every phrase ends on time, and on the note that was asked for.
+  // Every phrase ends on time, and on the note that was asked for, which lasts at least a
+  // sixteenth.
   claim every i in 0..@phrases.size {
     result.get(notes_before(@phrases, i + 1) - 1) is some(last)
       and last.start + last.ticks == start_of(@brief.plan, i + 1)
       and promises.is_ending_of(@brief.plan, i, last.pitch)
+      and last.ticks >= 120
   }
 
   var timed = List<Note>(), phrase_start = 0

@@ -13,6 +13,7 @@ pub spec fn meets_brief(wanted: Brief, phrases: [List<Note>]) -> Bool {
   phrases.size == wanted.plan.size
     and (every notes in phrases { notes.size >= 1 and is_within_limits(wanted, notes) })
     and (every notes in phrases { can_be_heard(wanted, notes) })
+    and (every notes in phrases { notes[notes.size - 1].ticks >= 120 })
     and (every i in 1..phrases.size {
       is_small_leap(wanted, phrases[i - 1][phrases[i - 1].size - 1], phrases[i][0])
     })

@@ -1,10 +1,10 @@
 // The tests on drawn briefs elsewhere skip one that can't be met. These check each such refusal.
 
-import motifs { Brief, Limits, Melody, Tone, fresh }
+import motifs { Brief, Limits, Melody, Pitch, Ticks, Tone, fresh }
 import ./model { ways_to_fill }
 import ./oracle { expect_lawful }
 import ./samples {
-  ChordedDraft, Draft, OddDraft, cramped_briefs, cramped_briefs_over_chords, with_plan,
+  ChordedDraft, Draft, OddDraft, cramped_briefs, cramped_briefs_over_chords, with_motif, with_plan,
 }
 
 fn expect_grown_if_possible(brief: Brief, seed: Int) {
@@ -44,6 +44,22 @@ test "a brief with a harmony is refused just when a phrase has no way to be fill
 test "a cramped brief with a harmony is refused just when a phrase has no way to be filled" {
   set_time_limit(120s)
   for seed, brief in cramped_briefs_over_chords() { expect_grown_if_possible(brief, seed) }
+}
+
+test "a motif may have a note of any length where a phrase would end" {
+  set_time_limit(120s)
+  ticks: Ticks = each(1, 60, 119, 120, 121)
+  motif: List<(Pitch, Ticks)> = each(
+    [(60, 480 - ticks), (62, ticks)],
+    [(60, 480 - ticks), (62, ticks), (64, 480)],
+    [(60, ticks), (62, 960 - 2 * ticks), (64, ticks)],
+  )
+  for beats in 1..=4 {
+    for ending in [60, 62, 64] {
+      brief = with_motif(motif, [fresh(beats, ending), fresh(1, ending + 7)])
+      expect_grown_if_possible(brief, beats)
+    }
+  }
 }
 
 // The range has room for only one of the motif's notes, and that has to be held.

@@ -247,15 +247,15 @@ fn finishes_from(
   var kept = List<Finish>()
   beats = beats_of(variant.sound)
   last_pitch = variant.sound[variant.sound.size - 1].0
-  if last_pitch == ending
-      and beats_left <= beats + longest_hold(brief)
-      and fitted(variant.sound, beats_left) is some(sound)
-      and meets(demands, sound, beats_left) {
-    kept.push(Finish { sound, wrong_ticks: wrong_ticks_in(demands, sound, beats_left) })
+  if last_pitch == ending and beats_left <= beats + longest_hold(brief) {
+    sound = fitted(variant.sound, beats_left)
+    if sound[sound.size - 1].1 >= 120 and meets(demands, sound, beats_left) {
+      kept.push(Finish { sound, wrong_ticks: wrong_ticks_in(demands, sound, beats_left) })
+    }
   }
 
   if beats >= beats_left or may_only_close(brief, variant.recipe) { return kept }
-  padded = fitted(variant.sound, beats) else panic("a variant fits its own beats")
+  padded = fitted(variant.sound, beats)
   if not meets(demands, padded, beats_left) { return kept }
   own_ticks = wrong_ticks_in(demands, padded, beats_left)
   for first_pitch, rests in finishes[beats_left - beats] {
@@ -283,12 +283,10 @@ pub fn may_only_close(brief: Brief, recipe: Recipe) -> Bool {
   brief.motif.size > 1 and recipe.shape.first == recipe.shape.last
 }
 
-// Cuts or holds the last note to fit. Returns none if a cut would leave less than a sixteenth.
-pub fn fitted(sound: Sound, beats: Int) -> Sound? {
+// Cuts or holds the last note to fit. If there's no room for it, its length is 0 or less.
+pub fn fitted(sound: Sound, beats: Int) -> Sound {
   others = sound[..sound.size - 1]
-  (pitch, uncut) = sound[sound.size - 1]
-  ticks = beats * 480 - others.sum(note => note.1)
-  if ticks < uncut and ticks < 120 { none } else { others + [(pitch, ticks)] }
+  others + [(sound[sound.size - 1].0, beats * 480 - others.sum(note => note.1))]
 }
 
 fn would_keep(kept: [Finish], wrong_ticks: Int) -> Bool {

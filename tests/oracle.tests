@@ -20,6 +20,7 @@ pub fn expect_lawful(melody: Melody) {
     }
 
     expect time == phrase_end and notes[at - 1].pitch == outline.ending
+    expect notes[at - 1].ticks >= 120
     expect heard == melody.phrases[phrase]
     if part is :repeat(source) { expect heard == melody.phrases[source] }
   }
