@@ -8,8 +8,8 @@ None.
 2. A repeat is identical to the phrase that it repeats, even after a regrowth.
 3. No note leaves my range or my scale, and no leap is larger than I allowed, even from one phrase
    into the next.
-4. Every phrase ends on the note that I asked for, and I can hear it. No note is shorter than a
-   sixteenth, unless it is in my motif, and then it's never made shorter still.
+4. Every phrase ends on the note that I asked for, for at least a sixteenth. No other note is
+   shorter than that, unless it is in my motif, and then it's never made shorter still.
 5. Regrowing a phrase never touches a locked or an unrelated one, and if it's refused, nothing
    changes.
 6. Every note comes from my motif, in just the way that its ancestry says.
@@ -38,7 +38,8 @@ None.
   length if that's longer. Its variant and the motif are each first rounded up to whole beats.
   Pitches are never bent to reach an ending or to fit a chord.
 - An ending is one pitch, and not that note in any octave.
-- A cut leaves at least a sixteenth. A brief that can only be met with less is `nothing_fits`.
+- A sixteenth for a phrase's last note comes before the rules for openings. A brief that can only be
+  met with less is `nothing_fits`.
 - A note's velocity follows the curve on the beat where it starts, from 44 at level 0 to 110 at
   level 100. Without a harmony, the first note of each variant gets 8 more. With one, each note
   that's struck just as a bar begins does.

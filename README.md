@@ -115,10 +115,10 @@ a tenth of a second, but 1,000 take ten seconds and 7 GB. A harmony adds little 
 
 ## How sure it is
 **Checked at run time,** each time a melody is grown, regrown or given a new ending:
-- Every phrase fills its beats exactly, and ends on its note.
+- Every phrase fills its beats exactly, and ends on its note, which lasts at least a sixteenth.
 - Every note is in the scale and the range, and no leap is too large, even between two phrases.
-- No note is shorter than a sixteenth, unless the motif's note that it comes from is. Then it's at
-  least as long as that.
+- No other note is shorter than a sixteenth, unless the motif's note that it comes from is. Then
+  it's at least as long as that.
 - The note that's sounding as a bar or a chord starts belongs to the chord. Only that very tick
   counts, so a note that's struck one tick later may clash.
 

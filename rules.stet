@@ -17,6 +17,7 @@ pub fn are_kept(wanted: Brief, phrases: [List<Note>]) -> Bool {
   phrases.size == wanted.plan.size
     and phrases.all(notes => notes.size >= 1 and keeps_limits(wanted, notes))
     and phrases.all(notes => are_long_enough(wanted, notes))
+    and phrases.all(notes => last_of(notes).ticks >= beat / 4)
     and (every i in 1..phrases.size { can_follow(wanted, last_of(phrases[i - 1]), phrases[i][0]) })
     and fit_chords(wanted, phrases)
     and every i, part in wanted.plan {

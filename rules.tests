@@ -70,8 +70,13 @@ test "a note that's shorter than both a sixteenth and the motif's note is caught
   expect accepts_twice([(0, 840, 60), (840, 120, 64)])
   expect not accepts_twice([(0, 841, 60), (841, 119, 64)])
   expect not accepts_twice([(0, 119, 60), (119, 841, 64)])
-  expect accepts_twice([(0, 900, 60), (900, 60, 64)], motif_ticks: 60)
-  expect not accepts_twice([(0, 900, 60), (900, 60, 64)], motif_ticks: 61)
+  expect accepts_twice([(0, 60, 60), (60, 900, 64)], motif_ticks: 60)
+  expect not accepts_twice([(0, 60, 60), (60, 900, 64)], motif_ticks: 61)
+}
+
+test "a last note that's shorter than a sixteenth is caught, however short the motif's is" {
+  expect accepts_twice([(0, 840, 60), (840, 120, 64)], motif_ticks: 60)
+  expect not accepts_twice([(0, 841, 60), (841, 119, 64)], motif_ticks: 60)
 }
 
 fn accepts_over(harmony: Harmony, notes: [(Int, Int, Pitch)]) -> Bool {

@@ -129,13 +129,13 @@ fn can_continue(material: Material, goal: Goal, variant: Variant, start: Int) ->
   (shape.first < shape.last or material.motif_size == 1) and start + variant.beats() < goal.beats
 }
 
-// A cut has to leave a sixteenth, so that the ending is heard. The hold has a limit so that one
-// long note never passes for a long phrase.
+// The ending needs a sixteenth to be heard, however short the motif's note is. The hold has a limit
+// so that one long note never passes for a long phrase.
 fn can_close(material: Material, goal: Goal, variant: Variant, start: Int) -> Bool {
   last = variant.last_note()
   beats_left = goal.beats - start
   last.pitch == goal.ending
-    and beats_left * beat - last.start >= min(last.ticks, beat / 4)
+    and beats_left * beat - last.start >= beat / 4
     and beats_left - variant.beats() <= max(material.motif_beats, 4)
 }
 

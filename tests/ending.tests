@@ -34,9 +34,9 @@ test "a phrase is refused if it has less than a sixteenth left for its ending" {
   expect Melody.grow(two_steps_away(361, 130), 1) fails :nothing_fits(1)
 }
 
-test "a note that's shorter than a sixteenth in the motif may end a phrase, if it isn't cut" {
-  expect ending_ticks(two_steps_away(420, 60)) == 60
-  expect Melody.grow(two_steps_away(421, 60), 1) fails :nothing_fits(1)
+test "a note that's shorter than a sixteenth in the motif may end a phrase, if it's held for one" {
+  expect ending_ticks(two_steps_away(360, 60)) == 120
+  expect Melody.grow(two_steps_away(each(361, 420, 421), 60), 1) fails :nothing_fits(1)
 }
 
 const graced: List<(Pitch, Ticks)> = [(60, 470), (62, 10), (64, 480), (67, 960)]
