@@ -88,6 +88,8 @@ pub fn Backing.clashes(self, pitch: Pitch, start: Int, end: Int) -> Clashes {
 
 // The ticks for which such a note is a wrong third, over all of its hearings. Every tick counts.
 pub fn Backing.wrong_ticks(self, pitch: Pitch, start: Int, end: Int) -> Int {
+  // Most pitches never are, and the search asks about every note.
+  if @totals[@totals.size - 1].wrong_beats[pitch % 12] == 0 { return 0 }
   @wrong_ticks_before(pitch, end) - @wrong_ticks_before(pitch, start)
 }
 

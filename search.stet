@@ -172,14 +172,24 @@ fn extend(
     offer(edit routes_to[figure.end()], Route { ..alone, cost: entry.plus(alone.cost) })
   }
 
+  // All of these reach the same pitch, so a new one is only worth offering if it's the cheapest
+  // yet.
+  var least: Cost? = none
   for previous in 0..routes_to[start].size {
     route = routes_to[start][previous]
     if not material.limits.allows_leap(route.pitch, variant.first_pitch()) { continue }
-    join = Cost { dislike: costs.of_join(material.variants[route.variant], variant) }
+    join = costs.of_join(material.variants[route.variant], variant)
+    cost = Cost { ..route.cost, dislike: route.cost.dislike + join }
+    is_new = route.is_new or alone.is_new
+    if is_new {
+      if least is some(earlier) and earlier <= cost { continue }
+      least = cost
+    }
+
     offer(edit routes_to[figure.end()], Route {
       ..alone,
-      cost: route.cost.plus(join).plus(alone.cost),
-      is_new: route.is_new or alone.is_new,
+      cost: cost.plus(alone.cost),
+      is_new,
       previous,
     })
   }
