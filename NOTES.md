@@ -75,9 +75,9 @@ None.
 - Changing an ending grows the same phrases that a regrowth would, and stops at the same locks.
   Quotations keep their own endings, and changing a repeat's ending changes its original's.
 - It's refused for the first that applies of `no_such_phrase`, `locked`, `ending_not_in_scale`,
-  `ending_out_of_range`, `next_too_far` and `nothing_fits`. Each names the phrase that was given, even
-  if the trouble is in another. If none of the first four applies and the phrase already ends on that
-  pitch, nothing changes, and the list is empty.
+  `ending_out_of_range`, `next_too_far` and `nothing_fits`. Each names the phrase that was given,
+  even if the trouble is in another. If none of the first four applies and the phrase already ends
+  on that pitch, nothing changes, and the list is empty.
 - `next_too_far` names the phrase in the way by its own number, even if it's a repeat. If a phrase
   that's grown again has no way to join onto the new ending, that's `nothing_fits`.
 - A phrase with a new ending is grown afresh from the seed. It neither keeps nor avoids its old

@@ -81,13 +81,13 @@ chords and the motif's notes are numbered from 0.
 A repeated phrase has to fit the chords at every place where it's heard. So if `nothing_fits` names a
 phrase that seems to have room, see whether its repeat falls on other chords.
 
-A chord from another key may have a *wrong third*. E major has G sharp, which C major doesn't, so its
-wrong third is G, in every octave. That goes for any chord that has just one of the notes 3 and 4
-semitones above its root, if that one is outside the scale: the other is its wrong third. A phrase
+A chord from another key may have a *wrong third*. E major has G sharp, which C major doesn't, so
+its wrong third is G, in every octave. That goes for any chord that has just one of the notes 3 and
+4 semitones above its root, if that one is outside the scale: the other is its wrong third. A phrase
 never sounds it during the chord, struck, held or in passing, wherever the phrase is heard, so long
-as there's a way that keeps the other rules. Opening with the motif or as a quotation's source does
-comes first, as does a regrowth's sounding different, and a wrong third never causes a refusal. Other
-clashes, as with an altered root or seventh, aren't covered.
+as there's a way that keeps the other rules. The rules for openings come first, and so does a
+regrowth's sounding different. A wrong third never causes a refusal. Other clashes, as with an
+altered root or seventh, aren't covered.
 
 A new ending has to be within `max_leap` of the next phrase's first note, wherever it's heard, and
 `change_ending` leaves that phrase alone unless it's in the list. If it starts too far away, you get
@@ -95,7 +95,7 @@ A new ending has to be within `max_leap` of the next phrase's first note, wherev
 you can:
 - Choose an ending within `max_leap` of `melody.phrases[next][0].pitch`.
 - Put the ending in a copy of `melody.brief`, and call `Melody.grow`. That fits every phrase to it
-  if there's a way, but it's a new melody, which keeps none of your edits to the notes or your locks.
+  if there's a way, but it's a new melody, which has none of your regrowths or locks.
 - Unlock the phrase in the way, if only a lock keeps it out of the list, as with a locked quotation.
 
 Regrowing the phrase in the way only helps by luck. A regrowth doesn't know which ending you want,
@@ -144,8 +144,9 @@ it. That the search for notes keeps them isn't proved, so a bug there would be a
 - Both calls are refused as `no_such_phrase` just when there's none, and as `locked` just when the
   phrase, its original or a repeat of that is locked. After those, a new ending is refused if it's
   outside the scale, and then if it's outside the range. Next, it's refused as `next_too_far` just
-  when a phrase that would stay starts too far from it, and the first of those is named. The only
-  other refusals are `no_alternative` for a regrowth and `nothing_fits` for a new ending.
+  when a phrase that would stay comes right after it and starts too far away, and the first of those
+  is named. The only other refusals are `no_alternative` for a regrowth and `nothing_fits` for a new
+  ending.
 - After a change of ending, the phrase, its original and all repeats of that end on the new note, and
   every other phrase ends as it did. The brief has that ending and is otherwise as it was. A regrowth
   never changes the brief, so the ending lasts.
