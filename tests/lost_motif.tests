@@ -1,6 +1,6 @@
 // A motif that leaps too far is refused, since a melody would have to leave it out.
 
-import motifs { Brief, Limits, Melody, Pitch, Ticks, fresh }
+import motifs { Brief, Chord, Harmony, Limits, Melody, Pitch, Ticks, fresh }
 import ./model { sound_of }
 import ./samples { with_motif }
 
@@ -31,4 +31,18 @@ test "a motif is refused even if a shift would narrow its leap" (seed: Int) {
 test "a motif may leap by just the limit" (seed: Int) {
   notes = Melody.grow(leaping(octave_motif, 12), seed).notes()
   expect sound_of(notes[..7]) == octave_motif.map(((pitch, ticks)) => (Int(pitch), Int(ticks)))
+}
+
+test "a motif's leap is the last mistake to be named" (seed: Int) {
+  brief = with_motif([(60, 480), (72, 480)], [fresh(16, 60)])
+  harmony = Harmony { beats_per_bar: 4, chords: [Chord.major(60, 4), Chord.major(66, 4)] }
+  expect Melody.grow(Brief { ..brief, plan: [fresh(16, 61)] }, seed) fails :ending_not_in_scale(0)
+  expect Melody.grow(Brief { ..brief, harmony }, seed) fails :chord_not_in_scale(1)
+  expect Melody.grow(Brief { ..brief, plan: [] }, seed) fails :motif_leap_too_large(1)
+}
+
+test "a motif's timing isn't rounded, so one tick more holds it for another beat" (seed: Int) {
+  brief = with_motif([(60, 240), (62, 240), (64, 480), (67, 961)], [fresh(16, 60)])
+  expect sound_of(Melody.grow(brief, seed).notes()[..4])
+    == [(60, 240), (62, 240), (64, 480), (67, 1440)]
 }

@@ -183,3 +183,15 @@ test "a repeat that's in the way is named, whether or not it's locked" (seeds: (
 
   expect_lawful(Melody.grow(song(74), seeds.0))
 }
+
+test "a phrase in the way is named even where nothing would fit" (seeds: (Int, Int)) {
+  brief = Brief {
+    ..with_motif([(60, 3840)], [fresh(8, 60), fresh(8, 60)]),
+    harmony: Harmony { beats_per_bar: 4, chords: [Chord.major(60, 4), Chord.major(65, 4)] },
+  }
+
+  var melody = Melody.grow(brief, seeds.0)
+  expect melody.change_ending(0, 71, seeds.1) fails :next_too_far(0, 1)
+  expect melody.change_ending(0, 64, seeds.1) fails :nothing_fits(0)
+  expect melody.change_ending(1, 71, seeds.1) fails :nothing_fits(1)
+}

@@ -1,6 +1,6 @@
 // A melody mustn't play minor against a major chord, or major against a minor one.
 
-import motifs { Brief, Chord, Harmony, Melody, Note, Part, fresh, repeat }
+import motifs { Brief, Chord, Harmony, Limits, Melody, Note, Part, fresh, repeat }
 import ./model { sound_of }
 import ./oracle { expect_lawful }
 import ./samples { rising_motif, tones, with_motif }
@@ -60,4 +60,31 @@ test "an opening keeps its wrong third, and the rest of the phrase has none" (se
   notes = Melody.grow(brief, seed).notes()
   expect sound_of(notes[..2]) == [(64, 960), (67, 960)]
   expect every bar in 1..4 { not sounds_in_bar(notes, bar, 67) }
+}
+
+test "a chord whose root is outside the scale has a wrong third too" (seed: Int) {
+  notes = Melody.grow(over([c, Chord.minor(70, 4), f, c], [fresh(16, 60)]), seed).notes()
+  expect notes.any(note => note.start <= 1920 < note.end() and note.pitch % 12 == 5)
+  expect not sounds_in_bar(notes, 1, 62)
+}
+
+test "sounding different comes before avoiding a wrong third" (seeds: (Int, Int, Int)) {
+  brief = Brief {
+    ..over([e], [fresh(1, 64)]),
+    motif: tones([(71, 160), (74, 160), (71, 160)]),
+    limits: Limits { low: 64, high: 67, max_leap: 7 },
+  }
+
+  var melody = Melody.grow(brief, seeds.0)
+  expect sound_of(melody.notes()) == [(64, 480)]
+  _ = melody.regrow(0, seeds.1)
+  expect sound_of(melody.notes()) == [(64, 160), (67, 160), (64, 160)]
+  _ = melody.regrow(0, seeds.2)
+  expect sound_of(melody.notes()) == [(64, 480)]
+}
+
+test "an ending that's a wrong third is kept short" (seed: Int) {
+  notes = Melody.grow(over([c, am, f, e], [fresh(16, 67)]), seed).notes()
+  expect sound_of(notes).last() == (67, 240)
+  expect not sounds_in_bar(notes[..notes.size - 1], 3, 67)
 }

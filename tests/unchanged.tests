@@ -2,7 +2,10 @@
 // version that retunes the preferences takes them again.
 
 import motifs { Brief, Chord, Harmony, Melody, Tone, fresh, quote, repeat }
-import ./samples { cramped_briefs, cramped_briefs_over_chords, song, with_plan }
+import ./model { sound_of }
+import ./samples {
+  cramped_briefs, cramped_briefs_over_chords, rising_motif, song, with_motif, with_plan,
+}
 
 // Covers every note and its ancestry, and every refusal, as each phrase is regrown in turn.
 fn history_of(brief: Brief, seed: Int) -> Text {
@@ -57,4 +60,15 @@ test "a song over a harmony grows and regrows as it did" {
 test "so do the cramped briefs over harmonies, with the same refusals" {
   set_time_limit(120s)
   expect fingerprint(cramped_briefs_over_chords()) == 343_789_935
+}
+
+test "a seed's notes stay the same over a borrowed chord, and through a change of ending" {
+  harmony = Harmony { beats_per_bar: 4, chords: [Chord.major(60, 4), Chord.major(64, 4)] }
+  var melody = Melody.grow(Brief { ..with_motif(rising_motif, [fresh(8, 64)]), harmony }, 1)
+  motif = sound_of(melody.notes()[..4])
+  expect motif == [(60, 240), (62, 240), (64, 480), (67, 960)]
+  expect sound_of(melody.notes()[4..]) == [(64, 240), (62, 240), (64, 240), (65, 240), (64, 960)]
+
+  _ = melody.change_ending(0, 71, 3)
+  expect sound_of(melody.notes()) == motif + [(71, 240), (72, 240), (71, 240), (72, 240), (71, 960)]
 }
