@@ -1,24 +1,9 @@
 // The cases that came with the request for harmonies.
 
-import motifs { Beats, Brief, Chord, Harmony, Limits, Melody, Part, Shape, fresh, quote, repeat }
+import motifs { Brief, Chord, Limits, Melody, Part, Shape, fresh, quote, repeat }
 import ./model { sound_of }
 import ./oracle { expect_lawful }
-import ./samples { tones, with_plan }
-
-const c = Chord.major(60, 4)
-const dm = Chord.minor(62, 4)
-const em = Chord.minor(64, 4)
-const f = Chord.major(65, 4)
-const g = Chord.major(67, 4)
-const am = Chord.minor(69, 4)
-
-fn over(chords: [Chord], plan: [Part], beats_per_bar: Beats = 4) -> Brief {
-  Brief {
-    ..with_plan(plan),
-    motif: tones([(60, 240), (62, 240), (64, 480), (67, 960)]),
-    harmony: Harmony { beats_per_bar, chords },
-  }
-}
+import ./samples { am, c, dm, em, f, g, over, rising_motif, tones, with_plan }
 
 test "a chord with no note in the scale is named, even if the melody ends before it" (seed: Int) {
   stranger = each(Chord.major(66, 4), Chord { ..c, semitones: [] })
@@ -86,7 +71,7 @@ fn bars_in_chord(melody: Melody, beat: Int) -> Int {
 test "every bar opens on a note of its chord, grown or regrown" (seed: Int, next_seed: Int) {
   var melody = Melody.grow(sixteen_bars(), seed)
   expect_lawful(melody)
-  expect sound_of(melody.notes()[..4]) == [(60, 240), (62, 240), (64, 480), (67, 960)]
+  expect sound_of(melody.notes()[..4]) == rising_motif
   expect bars_in_chord(melody, 0) == 16
 
   expect melody.regrow(0, next_seed) == [0, 1, 3]

@@ -2,6 +2,7 @@ import motifs {
   Beats, Brief, Chord, Harmony, Limits, Melody, Part, Pitch, Scale, Ticks, Tone, fresh, quote,
   repeat,
 }
+import ./model { Sound }
 import ./oracle { expect_lawful }
 import ./samples { tones, with_plan }
 
@@ -77,20 +78,12 @@ test "a motif of one note, in a scale of one note, with no room to move" {
 // The generated tests skip a brief that can't be met, so this one shows that ordinary briefs can.
 test "well-known motifs grow in a singer's range, whatever the endings" {
   set_time_limit(120s)
-  fate: List<(Pitch, Ticks)> = [(67, 240), (67, 240), (67, 240), (63, 1200)]
-  twinkle: List<(Pitch, Ticks)> = [
-    (63, 480),
-    (63, 480),
-    (70, 480),
-    (70, 480),
-    (72, 480),
-    (72, 480),
-    (70, 960),
-  ]
-  waltz: List<(Pitch, Ticks)> = [(60, 720), (62, 240), (63, 480)]
+  fate: Sound = [(67, 240), (67, 240), (67, 240), (63, 1200)]
+  twinkle: Sound = [(63, 480), (63, 480), (70, 480), (70, 480), (72, 480), (72, 480), (70, 960)]
+  waltz: Sound = [(60, 720), (62, 240), (63, 480)]
   ending: Pitch = each(60, 62, 63, 67, 72)
   brief = Brief {
-    motif: each(fate, twinkle, waltz).map(((pitch, ticks)) => Tone { pitch, ticks }),
+    motif: tones(each(fate, twinkle, waltz)),
     scale: Scale.minor(60),
     limits: Limits { low: 58, high: 75, max_leap: each(5, 7) },
     plan: [fresh(12, ending), repeat(0), fresh(6, 67), quote(0, 12, 60)],

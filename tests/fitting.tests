@@ -1,7 +1,7 @@
 // The tests on drawn briefs elsewhere skip one that can't be met. These check each such refusal.
 
-import motifs { Brief, Limits, Melody, Pitch, Ticks, Tone, fresh }
-import ./model { ways_to_fill }
+import motifs { Brief, Limits, Melody, Ticks, Tone, fresh }
+import ./model { Sound, ways_to_fill }
 import ./oracle { expect_lawful }
 import ./samples {
   ChordedDraft, Draft, OddDraft, cramped_briefs, cramped_briefs_over_chords, with_motif, with_plan,
@@ -49,7 +49,7 @@ test "a cramped brief with a harmony is refused just when a phrase has no way to
 test "a motif may have a note of any length where a phrase would end" {
   set_time_limit(120s)
   ticks: Ticks = each(1, 60, 119, 120, 121)
-  motif: List<(Pitch, Ticks)> = each(
+  motif: Sound = each(
     [(60, 480 - ticks), (62, ticks)],
     [(60, 480 - ticks), (62, ticks), (64, 480)],
     [(60, ticks), (62, 960 - 2 * ticks), (64, ticks)],

@@ -1,5 +1,6 @@
 import motifs { Brief, Chord, Harmony, Level, Melody, Note, Pitch, Ticks, fresh, quote, repeat }
 import random
+import ./model { Sound }
 import ./samples { rising_motif, with_motif, with_plan }
 
 fn mean_pitch(notes: [Note]) -> Int {
@@ -46,9 +47,7 @@ test "a repeat keeps the intensity of its first hearing" {
   expect melody.phrases[1] == melody.phrases[0]
 }
 
-fn two_phrases(motif: [(Pitch, Ticks)]) -> Brief {
-  with_motif(motif, [fresh(16, 62), fresh(16, 60)])
-}
+fn two_phrases(motif: Sound) -> Brief { with_motif(motif, [fresh(16, 62), fresh(16, 60)]) }
 
 // The notes that this many seeds give in all, at a steady level.
 fn notes_at(level: Level, brief: Brief, seeds: Size) -> Int {
@@ -67,8 +66,8 @@ fn expect_no_thinning(counts: [Int]) {
   }
 }
 
-const two_quarters: List<(Pitch, Ticks)> = [(60, 480), (62, 480)]
-const short_notes: List<(Pitch, Ticks)> = [(60, 120), (57, 120), (60, 480), (64, 120)]
+const two_quarters: Sound = [(60, 480), (62, 480)]
+const short_notes: Sound = [(60, 120), (57, 120), (60, 480), (64, 120)]
 
 test "the climax is the busiest, and far busier than the calm" {
   set_time_limit(120s)
@@ -87,7 +86,7 @@ test "a calm melody has few notes" {
 
 // A motif of one to six notes, some of which can be decorated and some not. It's drawn from a fixed
 // number, so that the means below are the same on every run.
-fn drawn_motif(number: Int) -> List<(Pitch, Ticks)> {
+fn drawn_motif(number: Int) -> Sound {
   pitches: [Pitch; 5] = [60, 62, 64, 65, 67]
   lengths: [Ticks; 10] = [10, 120, 120, 160, 240, 313, 480, 480, 720, 960]
   var rng = random.new(number)

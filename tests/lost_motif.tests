@@ -1,10 +1,10 @@
 // A motif that leaps too far is refused, since a melody would have to leave it out.
 
-import motifs { Brief, Chord, Harmony, Limits, Melody, Pitch, Ticks, fresh }
-import ./model { sound_of }
-import ./samples { with_motif }
+import motifs { Brief, Chord, Harmony, Limits, Melody, fresh }
+import ./model { Sound, sound_of }
+import ./samples { c, with_motif }
 
-const octave_motif: List<(Pitch, Ticks)> = [
+const octave_motif: Sound = [
   (60, 960),
   (72, 960),
   (71, 480),
@@ -14,7 +14,7 @@ const octave_motif: List<(Pitch, Ticks)> = [
   (72, 480),
 ]
 
-fn leaping(motif: [(Pitch, Ticks)], max_leap: Size) -> Brief {
+fn leaping(motif: Sound, max_leap: Size) -> Brief {
   Brief { ..with_motif(motif, [fresh(16, 60)]), limits: Limits { low: 55, high: 79, max_leap } }
 }
 
@@ -30,12 +30,12 @@ test "a motif is refused even if a shift would narrow its leap" (seed: Int) {
 
 test "a motif may leap by just the limit" (seed: Int) {
   notes = Melody.grow(leaping(octave_motif, 12), seed).notes()
-  expect sound_of(notes[..7]) == octave_motif.map(((pitch, ticks)) => (Int(pitch), Int(ticks)))
+  expect sound_of(notes[..7]) == octave_motif
 }
 
 test "a motif's leap is the last mistake to be named" (seed: Int) {
   brief = with_motif([(60, 480), (72, 480)], [fresh(16, 60)])
-  harmony = Harmony { beats_per_bar: 4, chords: [Chord.major(60, 4), Chord.major(66, 4)] }
+  harmony = Harmony { beats_per_bar: 4, chords: [c, Chord.major(66, 4)] }
   expect Melody.grow(Brief { ..brief, plan: [fresh(16, 61)] }, seed) fails :ending_not_in_scale(0)
   expect Melody.grow(Brief { ..brief, harmony }, seed) fails :chord_not_in_scale(1)
   expect Melody.grow(Brief { ..brief, plan: [] }, seed) fails :motif_leap_too_large(1)

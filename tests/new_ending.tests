@@ -1,16 +1,15 @@
 // The cases that came with the request for changing a phrase's ending, and some beside them.
 
 import motifs {
-  Brief, Chord, EditError, Harmony, Limits, Melody, Part, Pitch, Scale, Ticks, Tone, fresh, quote,
-  repeat,
+  Brief, EditError, Harmony, Limits, Melody, Part, Pitch, Scale, fresh, quote, repeat,
 }
 import ./model { Sound, outline_of, sound_of }
 import ./oracle { expect_lawful }
-import ./samples { rising_motif, with_motif }
+import ./samples { c, f, over, rising_motif, tones, with_motif }
 
-fn in_one_octave(motif: [(Pitch, Ticks)], plan: [Part], max_leap: Size = 12) -> Brief {
+fn in_one_octave(motif: Sound, plan: [Part], max_leap: Size = 12) -> Brief {
   Brief {
-    motif: motif.map(((pitch, ticks)) => Tone { pitch, ticks }),
+    motif: tones(motif),
     scale: Scale.major(60),
     limits: Limits { low: 60, high: 72, max_leap },
     plan,
@@ -18,10 +17,7 @@ fn in_one_octave(motif: [(Pitch, Ticks)], plan: [Part], max_leap: Size = 12) -> 
 }
 
 fn four_phrases(first: Pitch = 62, second: Pitch = 60) -> Brief {
-  in_one_octave(
-    [(60, 240), (62, 240), (64, 480), (67, 960)],
-    [fresh(16, first), quote(0, 16, second), fresh(16, 67), repeat(1)],
-  )
+  in_one_octave(rising_motif, [fresh(16, first), quote(0, 16, second), fresh(16, 67), repeat(1)])
 }
 
 fn endings_of(melody: Melody) -> List<Pitch> {
@@ -35,7 +31,7 @@ test "a phrase takes its new ending for good, and its quotation keeps its own" (
   var melody = copy before
   expect melody.change_ending(0, 67, seeds.1) == [0, 1, 3]
   expect endings_of(melody) == [67, 60, 67, 60] and melody.brief == four_phrases(first: 67)
-  expect sound_of(melody.phrases[0][..4]) == [(60, 240), (62, 240), (64, 480), (67, 960)]
+  expect sound_of(melody.phrases[0][..4]) == rising_motif
   expect melody.phrases[2] == before.phrases[2]
   expect_lawful(melody)
 
@@ -84,7 +80,7 @@ test "the same ending changes nothing, and nor does a refusal" (seeds: (Int, Int
 test "a new ending has to fit the chords that it's held over" (seeds: (Int, Int, Int)) {
   brief = Brief {
     ..in_one_octave([(60, 3840)], [fresh(8, 60)]),
-    harmony: Harmony { beats_per_bar: 4, chords: [Chord.major(60, 4), Chord.major(65, 4)] },
+    harmony: Harmony { beats_per_bar: 4, chords: [c, f] },
   }
 
   before = Melody.grow(brief, seeds.0)
@@ -167,12 +163,12 @@ test "the first phrase that starts too far from a new ending is named" (seeds: (
   expect melody.change_ending(0, 62, seeds.1) == [0, 2]
 }
 
-fn song(third_ending: Pitch) -> Brief {
-  with_motif(rising_motif, [fresh(16, 62), quote(0, 16, 60), fresh(16, third_ending), repeat(1)])
+fn with_third_ending(ending: Pitch) -> Brief {
+  with_motif(rising_motif, [fresh(16, 62), quote(0, 16, 60), fresh(16, ending), repeat(1)])
 }
 
 test "a repeat that's in the way is named, whether or not it's locked" (seeds: (Int, Int)) {
-  var melody = Melody.grow(song(67), seeds.0)
+  var melody = Melody.grow(with_third_ending(67), seeds.0)
   if each(false, true) { melody.lock(3) }
 
   if melody.phrases[3][0].pitch < 67 {
@@ -181,15 +177,11 @@ test "a repeat that's in the way is named, whether or not it's locked" (seeds: (
     expect melody.change_ending(2, 74, seeds.1) == [2]
   }
 
-  expect_lawful(Melody.grow(song(74), seeds.0))
+  expect_lawful(Melody.grow(with_third_ending(74), seeds.0))
 }
 
 test "a phrase in the way is named even where nothing would fit" (seeds: (Int, Int)) {
-  brief = Brief {
-    ..with_motif([(60, 3840)], [fresh(8, 60), fresh(8, 60)]),
-    harmony: Harmony { beats_per_bar: 4, chords: [Chord.major(60, 4), Chord.major(65, 4)] },
-  }
-
+  brief = Brief { ..over([c, f], [fresh(8, 60), fresh(8, 60)]), motif: tones([(60, 3840)]) }
   var melody = Melody.grow(brief, seeds.0)
   expect melody.change_ending(0, 71, seeds.1) fails :next_too_far(0, 1)
   expect melody.change_ending(0, 64, seeds.1) fails :nothing_fits(0)

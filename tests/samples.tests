@@ -1,16 +1,25 @@
 // Briefs for the tests to grow.
 
 import motifs {
-  Brief, Chord, Harmony, Level, Limits, Part, Pitch, Scale, Ticks, Tone, fresh, quote, repeat,
+  Beats, Brief, Chord, Harmony, Level, Limits, Part, Pitch, Scale, Tone, fresh, quote, repeat,
 }
-import ./model { outline_of }
+import ./model { Sound, outline_of }
 
-pub fn tones(motif: [(Pitch, Ticks)]) -> List<Tone> {
-  motif.map(((pitch, ticks)) => Tone { pitch, ticks })
-}
+pub fn tones(motif: Sound) -> List<Tone> { motif.map(((pitch, ticks)) => Tone { pitch, ticks }) }
 
 // README.md's motif.
-pub const rising_motif: List<(Pitch, Ticks)> = [(60, 240), (62, 240), (64, 480), (67, 960)]
+pub const rising_motif: Sound = [(60, 240), (62, 240), (64, 480), (67, 960)]
+
+// Chords that last for a bar of four.
+pub const c = Chord.major(60, 4)
+pub const d = Chord.major(62, 4)
+pub const dm = Chord.minor(62, 4)
+pub const e = Chord.major(64, 4)
+pub const em = Chord.minor(64, 4)
+pub const f = Chord.major(65, 4)
+pub const fm = Chord.minor(65, 4)
+pub const g = Chord.major(67, 4)
+pub const am = Chord.minor(69, 4)
 
 // C, D, E, G and E, over four beats.
 pub fn with_plan(plan: [Part]) -> Brief {
@@ -18,7 +27,7 @@ pub fn with_plan(plan: [Part]) -> Brief {
 }
 
 // In C major, with two octaves to move in.
-pub fn with_motif(motif: [(Pitch, Ticks)], plan: [Part]) -> Brief {
+pub fn with_motif(motif: Sound, plan: [Part]) -> Brief {
   Brief {
     motif: tones(motif),
     scale: Scale.major(60),
@@ -27,15 +36,25 @@ pub fn with_motif(motif: [(Pitch, Ticks)], plan: [Part]) -> Brief {
   }
 }
 
+// The rising motif, over these chords.
+pub fn over(chords: [Chord], plan: [Part], beats_per_bar: Beats = 4) -> Brief {
+  Brief { ..with_motif(rising_motif, plan), harmony: Harmony { beats_per_bar, chords } }
+}
+
 pub fn song() -> Brief {
   with_plan([fresh(8, 67), repeat(0), fresh(16, 62), quote(0, 8, 60)])
 }
 
+// Returns the scale's pitches from `low` to `high` inclusive, as far as MIDI has them.
+fn pitches_in(scale: Scale, low: Int, high: Int) -> List<Pitch> {
+  List
+    .filled_by(128, pitch => Pitch(pitch))
+    .filter(pitch => low <= pitch <= high and scale.has(pitch))
+}
+
 // Returns the scale's next pitch above a phrase's ending, going round to the bottom of the range.
 pub fn another_ending(brief: Brief, phrase: Int) -> Pitch {
-  allowed = List
-    .filled_by(128, pitch => Pitch(pitch))
-    .filter(pitch => brief.scale.has(pitch) and brief.limits.low <= pitch <= brief.limits.high)
+  allowed = pitches_in(brief.scale, brief.limits.low, brief.limits.high)
   allowed[allowed.count(pitch => pitch <= outline_of(brief, phrase).ending) % allowed.size]
 }
 
@@ -43,10 +62,9 @@ pub fn another_ending(brief: Brief, phrase: Int) -> Pitch {
 // scale's that's allowed.
 fn with_leaps_drawn_in(take brief: Brief) -> Brief {
   for i in 1..brief.motif.size {
-    allowed = List.filled_by(128, pitch => Pitch(pitch)).filter(pitch => {
-      brief.scale.has(pitch) and (pitch - brief.motif[i - 1].pitch).abs() <= brief.limits.max_leap
-    })
-
+    before = brief.motif[i - 1].pitch
+    allowed =
+      pitches_in(brief.scale, before - brief.limits.max_leap, before + brief.limits.max_leap)
     brief.motif[i].pitch = allowed.min_by(pitch => (pitch - brief.motif[i].pitch).abs())
       else panic("the note before is allowed")
   }
@@ -57,7 +75,7 @@ fn with_leaps_drawn_in(take brief: Brief) -> Brief {
 // A phrase and its quotation, with so little room that each often has only a few ways to be filled,
 // or one, or none. Drawn briefs seldom come that close.
 pub fn cramped_briefs() -> List<Brief> {
-  motifs: List<List<(Pitch, Ticks)>> = [
+  motifs: List<Sound> = [
     [(60, 960)],
     [(60, 480), (62, 480)],
     [(60, 160), (60, 320), (60, 480)],
@@ -71,7 +89,7 @@ pub fn cramped_briefs() -> List<Brief> {
       for beats in 1..=6 {
         for (ending, quotation_beats) in [(60, 7 - beats), (high, beats), (60, beats + 2)] {
           briefs.push(with_leaps_drawn_in(Brief {
-            motif: motif.map(((pitch, ticks)) => Tone { pitch, ticks }),
+            motif: tones(motif),
             scale: Scale.major(60),
             limits: Limits { low: 60, high, max_leap },
             plan: [fresh(beats, ending), quote(0, quotation_beats, high)],
@@ -87,7 +105,7 @@ pub fn cramped_briefs() -> List<Brief> {
 pub fn cramped_briefs_over_chords() -> List<Brief> {
   c_and_d = Chord { root: 60, semitones: [0, 2], beats: 1 }
   cramped_briefs_over([
-    Harmony { beats_per_bar: 4, chords: [Chord.major(60, 4)] },
+    Harmony { beats_per_bar: 4, chords: [c] },
     Harmony { beats_per_bar: 3, chords: [Chord.major(60, 2), Chord.major(67, 3)] },
     Harmony { beats_per_bar: 2, chords: [Chord.minor(69, 3), c_and_d, Chord.minor(62, 2)] },
     Harmony { beats_per_bar: 1, chords: [c_and_d] },
@@ -196,10 +214,8 @@ pub type OddDraft {
 pub fn OddDraft.brief(self) -> Brief {
   scale = Scale.new(@low, @steps.map(step => Int(step)) + [0])
   limits = Limits { low: @low, high: min(@low + @span, 127), max_leap: @max_leap }
-  ladder = List.filled_by(128, pitch => Pitch(pitch)).filter(pitch => scale.has(pitch))
-  endings = ladder.filter(pitch => limits.low <= pitch <= limits.high)
-
-  pitches = ladder.filter(pitch => pitch >= if @is_far { @low / 2 } else { @low })
+  endings = pitches_in(scale, limits.low, limits.high)
+  pitches = pitches_in(scale, if @is_far { @low / 2 } else { @low }, 127)
 
   var plan = List<Part>()
   for part in @parts {
@@ -234,7 +250,7 @@ pub fn ChordedDraft.brief(self) -> Brief {
   }
 
   // Each chord has one of the scale's notes, and any others.
-  octave = List.filled_by(12, pitch => Pitch(pitch)).filter(pitch => brief.scale.has(pitch))
+  octave = pitches_in(brief.scale, 0, 11)
   chords = @chords.map(chord => Chord {
     root: chord.root,
     semitones: chord.others.map(above => Int(above))
@@ -259,7 +275,7 @@ pub fn BorrowedDraft.brief(self) -> Brief {
   brief = @draft.brief()
 
   // These roots are so high that some of the thirds above them aren't MIDI's notes.
-  roots = List.filled_by(12, i => Pitch(116 + i)).filter(pitch => brief.scale.has(pitch))
+  roots = pitches_in(brief.scale, 116, 127)
   chords = @triads.map(triad => Chord {
     root: roots[triad.rung % roots.size],
     semitones: [0, if triad.is_minor { 3 } else { 4 }, 7],

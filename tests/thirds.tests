@@ -1,21 +1,9 @@
 // A melody mustn't play minor against a major chord, or major against a minor one.
 
-import motifs { Brief, Chord, Harmony, Limits, Melody, Note, Part, fresh, repeat }
+import motifs { Brief, Chord, Limits, Melody, Note, fresh, repeat }
 import ./model { sound_of }
 import ./oracle { expect_lawful }
-import ./samples { rising_motif, tones, with_motif }
-
-const c = Chord.major(60, 4)
-const d = Chord.major(62, 4)
-const e = Chord.major(64, 4)
-const f = Chord.major(65, 4)
-const fm = Chord.minor(65, 4)
-const g = Chord.major(67, 4)
-const am = Chord.minor(69, 4)
-
-fn over(chords: [Chord], plan: [Part]) -> Brief {
-  Brief { ..with_motif(rising_motif, plan), harmony: Harmony { beats_per_bar: 4, chords } }
-}
+import ./samples { am, c, d, e, f, fm, g, over, rising_motif, tones }
 
 // Whether a pitch sounds, in any octave, at any time in one of a phrase's bars.
 fn sounds_in_bar(notes: [Note], bar: Int, pitch: Int) -> Bool {
@@ -26,7 +14,7 @@ fn sounds_in_bar(notes: [Note], bar: Int, pitch: Int) -> Bool {
 
 fn expect_motif_and_no_g(melody: Melody) {
   expect_lawful(melody)
-  expect sound_of(melody.notes()[..4]) == [(60, 240), (62, 240), (64, 480), (67, 960)]
+  expect sound_of(melody.notes()[..4]) == rising_motif
   expect not sounds_in_bar(melody.notes(), 1, 67)
 }
 

@@ -1,10 +1,10 @@
 // These fingerprints catch a change to what briefs grow and regrow that nobody meant to make. A
 // version that retunes the preferences takes them again.
 
-import motifs { Brief, Chord, Harmony, Melody, Tone, fresh, quote, repeat }
+import motifs { Brief, Harmony, Melody, fresh, quote, repeat }
 import ./model { sound_of }
 import ./samples {
-  cramped_briefs, cramped_briefs_over_chords, rising_motif, song, with_motif, with_plan,
+  c, cramped_briefs, cramped_briefs_over_chords, e, g, over, rising_motif, song, tones, with_plan,
 }
 
 // Covers every note and its ancestry, and every refusal, as each phrase is regrown in turn.
@@ -39,7 +39,7 @@ test "a song without a harmony grows and regrows as it did" {
 test "so does one whose phrases don't start on the motif's own bar lines" {
   brief = Brief {
     ..with_plan([fresh(7, 62), quote(0, 13, 60), repeat(0), fresh(10, 67)]),
-    motif: [(60, 720), (62, 240), (64, 470)].map(((pitch, ticks)) => Tone { pitch, ticks }),
+    motif: tones([(60, 720), (62, 240), (64, 470)]),
     intensity: [0, 100, 30],
   }
 
@@ -52,7 +52,7 @@ test "so do the cramped briefs, with the same refusals" {
 }
 
 test "a song over a harmony grows and regrows as it did" {
-  harmony = Harmony { beats_per_bar: 4, chords: [Chord.major(60, 4), Chord.major(67, 4)] }
+  harmony = Harmony { beats_per_bar: 4, chords: [c, g] }
   brief = Brief { ..with_plan([fresh(8, 67), repeat(0), fresh(16, 62), quote(0, 12, 60)]), harmony }
   expect fingerprint(List.filled(10, brief)) == 313_458_866
 }
@@ -63,12 +63,11 @@ test "so do the cramped briefs over harmonies, with the same refusals" {
 }
 
 test "a seed's notes stay the same over a borrowed chord, and through a change of ending" {
-  harmony = Harmony { beats_per_bar: 4, chords: [Chord.major(60, 4), Chord.major(64, 4)] }
-  var melody = Melody.grow(Brief { ..with_motif(rising_motif, [fresh(8, 64)]), harmony }, 1)
-  motif = sound_of(melody.notes()[..4])
-  expect motif == [(60, 240), (62, 240), (64, 480), (67, 960)]
-  expect sound_of(melody.notes()[4..]) == [(64, 240), (62, 240), (64, 240), (65, 240), (64, 960)]
+  var melody = Melody.grow(over([c, e], [fresh(8, 64)]), 1)
+  expect sound_of(melody.notes())
+    == rising_motif + [(64, 240), (62, 240), (64, 240), (65, 240), (64, 960)]
 
   _ = melody.change_ending(0, 71, 3)
-  expect sound_of(melody.notes()) == motif + [(71, 240), (72, 240), (71, 240), (72, 240), (71, 960)]
+  expect sound_of(melody.notes())
+    == rising_motif + [(71, 240), (72, 240), (71, 240), (72, 240), (71, 960)]
 }
