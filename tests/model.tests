@@ -1,7 +1,7 @@
 // A slow, plain model of what NOTES.md allows, which calls none of the package's helpers but
 // `Scale.has`.
 
-import motifs { Brief, Chord, Level, Note, Ornament, Outline, Recipe, Shape }
+import motifs { Brief, Chord, Level, Melody, Note, Ornament, Outline, Recipe, Shape }
 
 // Each note's pitch and length.
 pub type Sound = List<(Int, Int)>
@@ -313,4 +313,25 @@ pub fn level_on(points: [Level], beat: Int, total_beats: Int) -> Int {
   }
 
   points[line] + (points[line + 1] - points[line]) * along / line_length
+}
+
+pub fn has_alternative(melody: Melody, phrase: Int) -> Bool {
+  ways = ways_to_fill(melody.brief, first_hearing(melody.brief, phrase))
+  ways.any(way => way.sound != sound_of(melody.phrases[phrase]))
+}
+
+// Returns the phrases that an edit has to grow again, which is none of them if a lock refuses it.
+pub fn due_phrases(brief: Brief, locked: Set<Int>, asked: Int) -> List<Int> {
+  List.filled_by(brief.plan.size, i => i).filter(i => should_regrow(brief, locked, asked, i))
+}
+
+// Identical phrases change together or not at all. They change if none of them is locked, and one
+// was asked for or they quote a phrase that changes.
+fn should_regrow(brief: Brief, locked: Set<Int>, asked: Int, phrase: Int) -> Bool {
+  original = first_hearing(brief, phrase)
+  if locked.any(other => first_hearing(brief, other) == original) { return false }
+  original == first_hearing(brief, asked)
+    or (brief.plan[original] is :grown(outline)
+      and outline.quotes is some(source)
+      and should_regrow(brief, locked, asked, source))
 }

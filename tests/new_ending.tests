@@ -1,11 +1,13 @@
-// The cases that came with the request for changing a phrase's ending, and some beside them.
+// Changing a phrase's ending: examples first, and then a model of each outcome.
 
 import motifs {
-  Brief, EditError, Harmony, Limits, Melody, Part, Pitch, Scale, fresh, quote, repeat,
+  Brief, EditError, Harmony, Limits, Melody, Outline, Part, Pitch, Scale, fresh, quote, repeat,
 }
-import ./model { Sound, outline_of, sound_of }
+import ./model { Sound, due_phrases, first_hearing, outline_of, sound_of, ways_to_fill }
 import ./oracle { expect_lawful }
-import ./samples { c, f, over, rising_motif, tones, with_motif }
+import ./samples {
+  c, cramped_briefs, cramped_briefs_over_chords, f, over, rising_motif, tones, with_motif,
+}
 
 fn in_one_octave(motif: Sound, plan: [Part], max_leap: Size = 12) -> Brief {
   Brief {
@@ -186,4 +188,112 @@ test "a phrase in the way is named even where nothing would fit" (seeds: (Int, I
   expect melody.change_ending(0, 71, seeds.1) fails :next_too_far(0, 1)
   expect melody.change_ending(0, 64, seeds.1) fails :nothing_fits(0)
   expect melody.change_ending(1, 71, seeds.1) fails :nothing_fits(1)
+}
+
+test "in a cramped brief, a new ending is refused just when the model says" {
+  set_time_limit(120s)
+  expect_true_endings(cramped_briefs())
+}
+
+test "in a cramped brief over a harmony, a new ending is refused just when the model says" {
+  set_time_limit(120s)
+  expect_true_endings(cramped_briefs_over_chords())
+}
+
+// Tries each pitch on each phrase, and on the first again once its quotation is locked.
+fn expect_true_endings(briefs: [Brief]) {
+  var outcomes = List<Outcome>()
+  for seed, brief in briefs {
+    grown = Melody.grow(brief, seed) catch :nothing_fits(_) { continue }
+    for ending in pitches_near(brief.limits) {
+      for phrase in 0..brief.plan.size {
+        var melody = copy grown
+        outcomes.push(expect_models_ending(edit melody, Set(), phrase, ending, seed))
+      }
+
+      var melody = copy grown
+      melody.lock(1)
+      outcomes.push(expect_models_ending(edit melody, Set.of([1]), 0, ending, seed))
+    }
+  }
+
+  for outcome in [Outcome.changed, :same, :no_way] {
+    expect outcomes.count(each => each == outcome) >= 10
+  }
+
+  expect outcomes.count(each => each is :no_join(_)) >= 10
+}
+
+// Every pitch in the range, and two on either side of it.
+pub fn pitches_near(limits: Limits) -> List<Pitch> {
+  List
+    .filled_by(128, pitch => Pitch(pitch))
+    .filter(pitch => limits.low - 2 <= pitch <= limits.high + 2)
+}
+
+// What comes of asking for an ending. There may be `no_join` into a phrase that stays, or else
+// `no_way` to fill one that's due.
+pub type Outcome = locked | not_in_scale | out_of_range | same | no_join(Size) | no_way | changed
+
+fn outcome_of(melody: Melody, locked: Set<Int>, phrase: Int, ending: Pitch) -> Outcome {
+  brief = melody.brief
+  due = due_phrases(brief, locked, phrase)
+  if due.is_empty() { return :locked }
+  if not brief.scale.has(ending) { return :not_in_scale }
+  if ending < brief.limits.low or ending > brief.limits.high { return :out_of_range }
+  if outline_of(brief, phrase).ending == ending { return :same }
+
+  wanted = with_ending(brief, phrase, ending)
+  for i in 1..brief.plan.size {
+    leap = melody.phrases[i][0].pitch - outline_of(wanted, i - 1).ending
+    if not due.has(i) and leap.abs() > brief.limits.max_leap { return :no_join(i) }
+  }
+
+  if due.any(i => ways_to_fill(wanted, first_hearing(wanted, i)).is_empty()) { return :no_way }
+  :changed
+}
+
+// Asks for an ending, and expects just what the model says.
+pub fn expect_models_ending(
+  edit melody: Melody,
+  locked: Set<Int>,
+  phrase: Int,
+  ending: Pitch,
+  seed: Int,
+) -> Outcome {
+  before = copy melody
+  outcome = outcome_of(before, locked, phrase, ending)
+  refusal: EditError? = match outcome {
+    :locked => EditError.locked(phrase)
+    :not_in_scale => EditError.ending_not_in_scale(phrase)
+    :out_of_range => EditError.ending_out_of_range(phrase)
+    :no_join(next) => EditError.next_too_far(phrase, next)
+    :no_way => EditError.nothing_fits(phrase)
+    :same | :changed => none
+  }
+
+  listed = melody.change_ending(phrase, ending, seed) catch problem {
+    expect refusal == problem and melody == before
+    return outcome
+  }
+
+  expect refusal is none
+  if outcome is :same {
+    expect listed.is_empty() and melody == before
+    return outcome
+  }
+
+  expect listed.map(i => Int(i)) == due_phrases(before.brief, locked, phrase)
+  expect melody.brief == with_ending(before.brief, phrase, ending)
+  expect melody.is_locked == before.is_locked
+  expect every i, notes in melody.phrases { listed.has(i) or notes == before.phrases[i] }
+  expect_lawful(melody)
+  outcome
+}
+
+pub fn with_ending(brief: Brief, phrase: Int, ending: Pitch) -> Brief {
+  var changed = copy brief
+  changed.plan[first_hearing(brief, phrase)] =
+    :grown(Outline { ..outline_of(brief, phrase), ending })
+  changed
 }

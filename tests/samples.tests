@@ -1,7 +1,8 @@
 // Briefs for the tests to grow.
 
 import motifs {
-  Beats, Brief, Chord, Harmony, Level, Limits, Part, Pitch, Scale, Tone, fresh, quote, repeat,
+  Beats, Brief, Chord, Harmony, Level, Limits, Melody, Part, Pitch, Scale, Tone, fresh, quote,
+  repeat,
 }
 import ./model { Sound, outline_of }
 
@@ -43,6 +44,20 @@ pub fn over(chords: [Chord], plan: [Part], beats_per_bar: Beats = 4) -> Brief {
 
 pub fn song() -> Brief {
   with_plan([fresh(8, 67), repeat(0), fresh(16, 62), quote(0, 8, 60)])
+}
+
+// Phrases 2 and 3 come from phrase 1, phrases 5 and 6 from 3, and phrase 4 from 0.
+pub fn family() -> Melody {
+  plan = [
+    fresh(8, 62),
+    fresh(8, 67),
+    repeat(1),
+    quote(1, 8, 64),
+    quote(0, 8, 60),
+    repeat(3),
+    quote(5, 8, 60),
+  ]
+  Melody.grow(with_plan(plan), 1)
 }
 
 // Returns the scale's pitches from `low` to `high` inclusive, as far as MIDI has them.
