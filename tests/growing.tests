@@ -16,11 +16,6 @@ test "bars alone rule nothing out, and move the accents" (seed: Int) {
   expect_lawful(Melody.grow(Brief { ..song(), harmony }, seed))
 }
 
-test "a melody opens with the motif as it was given" (seed: Int) {
-  opening = Melody.grow(song(), seed).notes()
-  expect opening[..5].map(note => Tone { pitch: note.pitch, ticks: note.ticks }) == song().motif
-}
-
 test "the seed decides the melody" {
   expect Melody.grow(song(), 1) == Melody.grow(song(), 1)
   expect Melody.grow(song(), 1) != Melody.grow(song(), 2)

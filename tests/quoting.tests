@@ -111,3 +111,11 @@ test "a quotation's own way to its ending isn't put down to its source" {
     note.ancestry.figure_start < 8 or note.ancestry.quoted_from is none
   })
 }
+
+test "a quotation that's regrown by itself still follows its source for half of its length" {
+  var melody = Melody.grow(with_plan([fresh(8, 60), fresh(16, 67), quote(1, 16, 60)]), each(0..10))
+  expect melody.regrow(2, 7) == [2]
+  expect melody.phrases[2].all(note => {
+    note.ancestry.figure_start >= 8 or note.ancestry.quoted_from == 1
+  })
+}

@@ -1,9 +1,13 @@
 // A melody mustn't play minor against a major chord, or major against a minor one.
 
 import motifs { Brief, Chord, Limits, Melody, Note, fresh, repeat }
+import ./best_way { Picks, expect_best_ways }
 import ./model { sound_of }
 import ./oracle { expect_lawful }
-import ./samples { am, c, d, e, f, fm, g, over, rising_motif, tones }
+import ./samples {
+  BorrowedDraft, am, c, cramped_briefs_over_borrowed_chords, d, e, f, fm, g, over, rising_motif,
+  tones,
+}
 
 // Whether a pitch sounds, in any octave, at any time in one of a phrase's bars.
 fn sounds_in_bar(notes: [Note], bar: Int, pitch: Int) -> Bool {
@@ -75,4 +79,20 @@ test "an ending that's a wrong third is kept short" (seed: Int) {
   notes = Melody.grow(over([c, am, f, e], [fresh(16, 67)]), seed).notes()
   expect sound_of(notes).last() == (67, 240)
   expect not sounds_in_bar(notes[..notes.size - 1], 3, 67)
+}
+
+test "a wrong third sounds for no longer than it has to" (
+  draft: BorrowedDraft,
+  seed: Int,
+  picks: Picks,
+) {
+  brief = draft.brief()
+  expect_best_ways(brief, seed, picks.map(pick => Int(pick) % brief.plan.size))
+}
+
+test "a wrong third sounds for no longer than it has to in a cramped brief" {
+  set_time_limit(120s)
+  for seed, brief in cramped_briefs_over_borrowed_chords() {
+    expect_best_ways(brief, seed, [1, 0, 1, 0])
+  }
 }
