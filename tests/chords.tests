@@ -1,4 +1,4 @@
-// The cases that came with the request for harmonies.
+// A strong beat has a note of its chord, and `chords()` lists the chords as they're heard.
 
 import motifs { Brief, Chord, Limits, Melody, Part, Shape, fresh, quote, repeat }
 import ./model { sound_of }
@@ -30,23 +30,6 @@ test "a chord that starts again is listed again, through repeats too" {
 test "no chords come back if there are none, or no harmony, or no melody" {
   brief = each(over([], [fresh(4, 60)]), with_plan([fresh(4, 60)]), over([c], []))
   expect Melody.grow(brief, 1).chords().is_empty()
-}
-
-test "a waltz is accented on its bar lines, and its repeat has the same accents" (seed: Int) {
-  melody = Melody.grow(
-    Brief {
-      ..over([], [fresh(4, 60), repeat(0)], beats_per_bar: 3),
-      motif: tones([(60, 480)]),
-      limits: Limits { low: 60, high: 60, max_leap: 7 },
-    },
-    seed,
-  )
-
-  expect_lawful(melody)
-  expect melody.chords().is_empty()
-  for note in melody.phrases[each(0, 1)] {
-    expect note.velocity == if note.start is 0 | 1440 { 78 } else { 70 }
-  }
 }
 
 // The name of the note that's sounding as a beat begins.

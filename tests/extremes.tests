@@ -1,3 +1,5 @@
+// The rules hold for the largest and the smallest briefs, and for well-known motifs.
+
 import motifs {
   Beats, Brief, Chord, Harmony, Limits, Melody, Part, Pitch, Scale, Ticks, Tone, fresh, quote,
   repeat,

@@ -1,6 +1,7 @@
-// The tests on drawn briefs elsewhere skip one that can't be met. These check each such refusal.
+// A brief is refused as `nothing_fits` just when there's no way to meet it. The tests on drawn
+// briefs elsewhere skip such a brief, so these check each of those refusals.
 
-import motifs { Brief, Limits, Melody, Ticks, Tone, fresh }
+import motifs { Brief, Melody, Ticks, fresh, repeat }
 import ./model { Sound, ways_to_fill }
 import ./oracle { expect_lawful }
 import ./samples {
@@ -62,27 +63,16 @@ test "a motif may have a note of any length where a phrase would end" {
   }
 }
 
-// The range has room for only one of the motif's notes, and that has to be held.
-fn one_held_note(first_ticks: Int, beats: Int) -> Brief {
-  Brief {
-    ..with_plan([fresh(beats, 60)]),
-    motif: [Tone { pitch: 72, ticks: first_ticks }, Tone { pitch: 60, ticks: 480 }],
-    limits: Limits { low: 60, high: 60, max_leap: 12 },
-  }
+test "a brief that can't be met names the phrase" {
+  expect Melody.grow(with_plan([fresh(8, 55), fresh(1, 79)]), 1) fails :nothing_fits(1)
+  expect Melody.grow(with_plan([repeat(0)]), 1) fails :source_not_earlier(0)
 }
 
-test "a last note is held for at most four more beats, or the motif's length if that's longer" {
-  // The motif's first note, and the longest phrase that it can be held through.
-  (ticks, longest) = each(
-    (480, 1 + 4),
-    (3 * 480, 3 + 4),
-    (3 * 480 + 1, 4 + 5),
-    (4 * 480, 4 + 5),
-    (11 * 480, 11 + 12),
-  )
-  melody = Melody.grow(one_held_note(ticks, longest), 1)
-  expect melody.notes().map(note => note.ticks) == [longest * 480]
-  expect Melody.grow(one_held_note(ticks, longest + 1), 1) fails :nothing_fits(0)
-  expect ways_to_fill(one_held_note(ticks, longest), 0).size > 0
-  expect ways_to_fill(one_held_note(ticks, longest + 1), 0).is_empty()
+test "whether a brief can be met doesn't depend on the seed" (draft: Draft, seed: Int) {
+  expect grows(draft.brief(), seed) == grows(draft.brief(), 0)
+}
+
+fn grows(brief: Brief, seed: Int) -> Bool {
+  _ = Melody.grow(brief, seed) catch :nothing_fits(_) { return false }
+  true
 }

@@ -1,3 +1,5 @@
+// A higher intensity makes the melody higher, louder and busier.
+
 import motifs { Brief, Chord, Harmony, Level, Melody, Note, Pitch, Ticks, fresh, quote, repeat }
 import random
 import ./model { Sound }

@@ -1,5 +1,5 @@
-// A slow, plain model of what NOTES.md allows, which calls none of the package's helpers but
-// `Scale.has`.
+// A slow, plain model of what README.md and NOTES.md allow, which calls none of the package's
+// helpers but `Scale.has`.
 
 import motifs { Brief, Chord, Level, Melody, Note, Ornament, Outline, Recipe, Shape }
 

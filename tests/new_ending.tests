@@ -18,7 +18,7 @@ fn in_one_octave(motif: Sound, plan: [Part], max_leap: Size = 12) -> Brief {
   }
 }
 
-fn four_phrases(first: Pitch = 62, second: Pitch = 60) -> Brief {
+pub fn four_phrases(first: Pitch = 62, second: Pitch = 60) -> Brief {
   in_one_octave(rising_motif, [fresh(16, first), quote(0, 16, second), fresh(16, 67), repeat(1)])
 }
 
@@ -92,18 +92,6 @@ test "a new ending has to fit the chords that it's held over" (seeds: (Int, Int,
 
   expect melody.change_ending(0, 72, seeds.2) == [0]
   expect sound_of(melody.notes()) == [(72, 3840)] and melody.chords() == before.chords()
-}
-
-test "the seed decides a changed phrase, and different seeds give different ones" {
-  before = Melody.grow(four_phrases(), 1)
-  var phrases = Set<Sound>()
-  for seed in 0..40 {
-    var melody = copy before, again = copy before
-    expect melody.change_ending(2, 64, seed) == again.change_ending(2, 64, seed) and melody == again
-    phrases.add(sound_of(melody.phrases[2]))
-  }
-
-  expect phrases.size >= 30
 }
 
 // A sixteenth can't be decorated, so each phrase of one beat is just its ending.

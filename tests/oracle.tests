@@ -1,4 +1,5 @@
-// Judges a melody by the words of SPEC.md, without the package's own helpers.
+// Judges a finished melody by the rules in README.md and NOTES.md: its lengths, endings, limits,
+// ancestry, variants, loudness and chords. It uses the model, and none of the package's own checks.
 
 import motifs { Brief, Chord, HeardChord, Melody, Note }
 import ./model { outline_of, sound_of }

@@ -1,3 +1,5 @@
+// A quotation follows its source, and its notes say so just when they do.
+
 import motifs { Brief, Melody, Note, Shape, fresh, quote, repeat }
 import ./model
 import ./oracle { expect_lawful }
@@ -93,15 +95,6 @@ fn expect_true_through_edits(brief: Brief, seed: Int, pick: u8) {
   }
 
   expect_true_quotations(melody, listed)
-}
-
-test "whether a brief can be met doesn't depend on the seed" (draft: Draft, seed: Int) {
-  expect grows(draft.brief(), seed) == grows(draft.brief(), 0)
-}
-
-fn grows(brief: Brief, seed: Int) -> Bool {
-  _ = Melody.grow(brief, seed) catch :nothing_fits(_) { return false }
-  true
 }
 
 // The source has no say in the second half, though a figure there may happen to have its shape.

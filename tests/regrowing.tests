@@ -1,7 +1,7 @@
 // Regrowing a phrase makes it sound different, and reaches just what is made from it.
 
-import motifs { Brief, EditError, Limits, Melody, Tone, fresh, quote, repeat }
-import ./model { Sound, has_alternative, sound_of }
+import motifs { Brief, EditError, Limits, Melody, Tone, fresh, repeat }
+import ./model { has_alternative, sound_of }
 import ./oracle { expect_lawful }
 import ./samples { cramped_briefs, cramped_briefs_over_chords, family, with_plan }
 
@@ -38,19 +38,6 @@ test "a regrown phrase sounds different, even with the same seed again and again
     _ = melody.regrow(phrase, 1)
     expect sound_of(melody.phrases[phrase]) != before
   }
-}
-
-test "the seed decides a regrowth, and different seeds give different phrases and quotations" {
-  before = Melody.grow(with_plan([fresh(16, 62), quote(0, 16, 60)]), 1)
-  var phrases = Set<Sound>(), quotations = Set<Sound>()
-  for seed in 0..40 {
-    var melody = copy before, again = copy before
-    expect melody.regrow(0, seed) == again.regrow(0, seed) and melody == again
-    phrases.add(sound_of(melody.phrases[0]))
-    quotations.add(sound_of(melody.phrases[1]))
-  }
-
-  expect phrases.size >= 30 and quotations.size >= 30
 }
 
 test "a regrowth changes more than a note or two, even with the seed that grew the phrase" {

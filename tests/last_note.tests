@@ -1,7 +1,7 @@
-// A phrase has to be heard to end on its note.
+// A phrase's last note is cut or held to fit, but lasts at least a sixteenth and not for too long.
 
-import motifs { Brief, Limits, Melody, fresh, quote }
-import ./model { Sound, sound_of }
+import motifs { Brief, Limits, Melody, Tone, fresh, quote }
+import ./model { Sound, sound_of, ways_to_fill }
 import ./samples { tones, with_motif, with_plan }
 
 // The sample motif as it was played on a keyboard, so that each note is a few ticks off the beat.
@@ -54,4 +54,34 @@ test "a sixteenth for the ending comes before opening with the motif" (seed: Int
   without_room = with_motif([(60, 361), (62, 119)], [fresh(1, 62)])
   expect sound_of(Melody.grow(with_room, seed).notes()) == [(60, 360), (62, 120)]
   expect sound_of(Melody.grow(without_room, seed).notes()) == [(62, 480)]
+}
+
+test "a phrase that's shorter than any note of the motif is one note, cut to fit" {
+  brief = Brief { ..with_plan([fresh(1, 64)]), motif: [Tone { pitch: 60, ticks: 5000 }] }
+  expect Melody.grow(brief, 1).notes().map(note => (Int(note.pitch), note.ticks)) == [(64, 480)]
+}
+
+// The range has room for only one of the motif's notes, and that has to be held.
+fn one_held_note(first_ticks: Int, beats: Int) -> Brief {
+  Brief {
+    ..with_plan([fresh(beats, 60)]),
+    motif: [Tone { pitch: 72, ticks: first_ticks }, Tone { pitch: 60, ticks: 480 }],
+    limits: Limits { low: 60, high: 60, max_leap: 12 },
+  }
+}
+
+test "a last note is held for at most four more beats, or the motif's length if that's longer" {
+  // The motif's first note, and the longest phrase that it can be held through.
+  (ticks, longest) = each(
+    (480, 1 + 4),
+    (3 * 480, 3 + 4),
+    (3 * 480 + 1, 4 + 5),
+    (4 * 480, 4 + 5),
+    (11 * 480, 11 + 12),
+  )
+  melody = Melody.grow(one_held_note(ticks, longest), 1)
+  expect melody.notes().map(note => note.ticks) == [longest * 480]
+  expect Melody.grow(one_held_note(ticks, longest + 1), 1) fails :nothing_fits(0)
+  expect ways_to_fill(one_held_note(ticks, longest), 0).size > 0
+  expect ways_to_fill(one_held_note(ticks, longest + 1), 0).is_empty()
 }

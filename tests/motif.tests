@@ -1,8 +1,9 @@
-// A motif that leaps too far is refused, since a melody would have to leave it out.
+// What's made of a motif that leaps too far, is off the beat, or is outside the range.
 
 import motifs { Brief, Chord, Harmony, Limits, Melody, fresh }
 import ./model { Sound, sound_of }
-import ./samples { c, with_motif }
+import ./oracle { expect_lawful }
+import ./samples { c, with_motif, with_plan }
 
 const octave_motif: Sound = [
   (60, 960),
@@ -45,4 +46,9 @@ test "a motif's timing isn't rounded, so one tick more holds it for another beat
   brief = with_motif([(60, 240), (62, 240), (64, 480), (67, 961)], [fresh(16, 60)])
   expect sound_of(Melody.grow(brief, seed).notes()[..4])
     == [(60, 240), (62, 240), (64, 480), (67, 1440)]
+}
+
+test "a motif that's out of range is shifted into it" {
+  brief = Brief { ..with_plan([fresh(8, 36)]), limits: Limits { low: 28, high: 48, max_leap: 5 } }
+  expect_lawful(Melody.grow(brief, 1))
 }
