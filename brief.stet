@@ -1,4 +1,4 @@
-// What the user asks for, and where each phrase of it falls.
+// What the user asks for, and the mistakes that it can have.
 
 import ./beats { Beats }
 import ./curve { Level }
@@ -66,6 +66,46 @@ pub spec fn refers_backward(plan: [Part]) -> Bool {
   every phrase, part in plan {
     if part.source() is some(source) { source < phrase }
   }
+}
+
+// A phrase's original is the grown phrase that it sounds the same as, which is itself unless it's a
+// repeat.
+pub spec fn original_of(plan: [Part], phrase: Int) -> Int {
+  decreases max(phrase, 0)
+  claim if phrase >= 0 { 0 <= result <= phrase }
+
+  if plan.get(phrase) is some(:repeat(source)) and source < phrase {
+    original_of(plan, source)
+  } else {
+    phrase
+  }
+}
+
+// Follows a chain of repeats to its original. `known` may have the originals of the plan's first
+// phrases, so that the chain needn't be followed through those.
+pub fn find_original(plan: [Part], phrase: Size, known: [Size] = []) -> Size {
+  proved require phrase < plan.size and refers_backward(plan)
+  proved require every i, each in known { each == original_of(plan, i) }
+  proved require every each in known { each < plan.size and plan[each] is :grown(_) }
+  claim result == original_of(plan, phrase) and result < plan.size and plan[result] is :grown(_)
+
+  var original = phrase
+  while plan[original] is :repeat(source) {
+    if source < known.size { return known[source] }
+    original = source
+  }
+
+  original
+}
+
+// Returns the original of every phrase, in one pass however long the chains of repeats are.
+pub fn originals_of(plan: [Part]) -> List<Size> {
+  proved require refers_backward(plan)
+  claim result.size == plan.size and every i, each in result { each == original_of(plan, i) }
+
+  var found = List<Size>()
+  for phrase in 0..plan.size { found.push(find_original(plan, phrase, known: found)) }
+  found
 }
 
 // Whether the brief really has this mistake. It takes a search to tell that nothing fits.
@@ -137,47 +177,4 @@ pub fn Brief.check(self) fails BriefError {
       fail :motif_leap_too_large(note)
     }
   }
-}
-
-// A phrase's place in the melody, starting on the beat `start`. `original` is the grown phrase that
-// it sounds the same as, which is itself unless it's a repeat. `follows` has the pitch before each
-// place where a grown phrase is heard, so that it can be made to join at its repeats too, and
-// `heard_at` has the beat on which each of those places starts.
-pub data Slot {
-  start: Int,
-  beats: Beats,
-  ending: Pitch,
-  original: Size,
-  follows: List<Pitch> = [],
-  heard_at: List<Int> = [],
-}
-
-// The plan has to be from a brief that passed its check.
-pub fn lay_out(plan: [Part]) -> List<Slot> {
-  var slots = List<Slot>(), start = 0
-  for phrase, part in plan {
-    slot = match part {
-      :grown(outline) => Slot {
-        start,
-        beats: outline.beats,
-        ending: outline.ending,
-        original: phrase,
-      }
-      :repeat(source) => Slot { ..slots[source], start }
-    }
-
-    start += slot.beats
-    slots.push(slot)
-  }
-
-  for phrase in 1..slots.size {
-    heard = slots[phrase - 1].ending
-    slots[slots[phrase].original].follows.push_unique(heard)
-  }
-
-  for phrase in 0..slots.size {
-    slots[slots[phrase].original].heard_at.push(slots[phrase].start)
-  }
-
-  slots
 }

@@ -2,9 +2,10 @@
 
 import ./backing { Backing }
 import ./beats { beat }
-import ./brief { Brief, Slot }
+import ./brief { Brief, refers_backward }
 import ./chart { Chart }
 import ./curve { Level }
+import ./layout { Slot, lay_out }
 import ./note { Ancestry, Note }
 import ./scale { Scale }
 import ./search { Figure, Goal }
@@ -23,12 +24,13 @@ pub type Grower {
 
 // The brief has to have passed its check.
 pub fn Grower.new(wanted: Brief, seed: Int) -> Grower {
+  proved require refers_backward(wanted.plan)
   claim every variant in result.material.variants {
     variants.is_derived(variant, wanted.motif, wanted.scale)
   }
 
   material = Material.new(wanted.motif, wanted.scale, wanted.limits)
-  slots = brief.lay_out(wanted.plan)
+  slots = lay_out(wanted.plan)
   Grower {
     material,
     scale: wanted.scale,

@@ -1,6 +1,9 @@
 // A finished melody.
 
-import ./brief { Brief, BriefError, Outline, has_mistake, is_leapt_to, refers_backward }
+import ./brief {
+  Brief, BriefError, Outline, find_original, has_mistake, is_leapt_to, original_of, originals_of,
+  refers_backward,
+}
 import ./chart
 import ./grower { Grower }
 import ./harmony { Harmony, HeardChord, are_heard }
@@ -120,7 +123,7 @@ pub fn Melody.regrow(edit self, phrase: Int, seed: Int) -> List<Size> fails Edit
   claim identical(@brief, old @brief) and @is_locked == old @is_locked
   claim if fails { @phrases == old @phrases }
   claim every i in 0..@phrases.size {
-    is_related = reach.is_made_from(@brief.plan, i, reach.first_hearing(@brief.plan, phrase))
+    is_related = reach.is_made_from(@brief.plan, i, original_of(@brief.plan, phrase))
     if @is_locked[i] or not is_related { @phrases[i] == (old @phrases)[i] }
   }
 
@@ -136,8 +139,7 @@ pub fn Melody.regrow(edit self, phrase: Int, seed: Int) -> List<Size> fails Edit
 
   claim if succeeds {
     every i in 0..@phrases.size {
-      result.has(i)
-        == reach.is_due(@brief.plan, @is_locked, reach.first_hearing(@brief.plan, phrase), i)
+      result.has(i) == reach.is_due(@brief.plan, @is_locked, original_of(@brief.plan, phrase), i)
     }
   }
 
@@ -149,10 +151,9 @@ pub fn Melody.regrow(edit self, phrase: Int, seed: Int) -> List<Size> fails Edit
     fails :no_such_phrase(named) | :locked(named) | :no_alternative(named) and named == phrase
   }
 
-  is_reached = @reached_by_edit(phrase)
-  root = reach.original_of(@brief.plan, phrase)
-  phrases = grown_again(@brief, @phrases, is_reached, seed, must_differ: root) catch unfilled {
-    if unfilled.phrase == root { fail :no_alternative(phrase) }
+  Scope { original, is_reached } = @scope_of_edit(phrase)
+  phrases = grown_again(@brief, @phrases, is_reached, seed, must_differ: original) catch unfilled {
+    if unfilled.phrase == original { fail :no_alternative(phrase) }
     panic("a phrase that fits its brief has a way to grow, whatever it quotes")
   }
 
@@ -167,7 +168,7 @@ pub fn Melody.regrow(edit self, phrase: Int, seed: Int) -> List<Size> fails Edit
 pub fn Melody.change_ending(edit self, phrase: Int, ending: Pitch, seed: Int) -> List<Size>
     fails EditError uses nothing {
   spec was = old @brief
-  spec original = reach.first_hearing(was.plan, phrase)
+  spec original = original_of(was.plan, phrase)
   spec is_same = promises.is_ending_of(was.plan, phrase, ending)
 
   claim @is_locked == old @is_locked
@@ -180,7 +181,7 @@ pub fn Melody.change_ending(edit self, phrase: Int, ending: Pitch, seed: Int) ->
   claim if succeeds {
     every i, notes in @phrases {
       last = notes[notes.size - 1]
-      if reach.first_hearing(was.plan, i) == original {
+      if original_of(was.plan, i) == original {
         last.pitch == ending
       } else {
         promises.is_ending_of(was.plan, i, last.pitch)
@@ -228,65 +229,67 @@ pub fn Melody.change_ending(edit self, phrase: Int, ending: Pitch, seed: Int) ->
     succeeds or (fails :nothing_fits(named) and named == phrase)
   }
 
-  is_reached = @reached_by_edit(phrase)
+  scope = @scope_of_edit(phrase)
   if not @brief.scale.has(ending) { fail :ending_not_in_scale(phrase) }
   if not @brief.limits.allows_pitch(ending) { fail :ending_out_of_range(phrase) }
 
-  root = reach.original_of(@brief.plan, phrase)
-  :grown(outline) = @brief.plan[root] else panic("an original isn't a repeat")
+  :grown(outline) = @brief.plan[scope.original] else panic("an original isn't a repeat")
   if outline.ending == ending { return [] }
 
-  if @first_in_the_way(root, ending, is_reached) is some(next) { fail :next_too_far(phrase, next) }
+  if @first_in_the_way(scope, ending) is some(next) { fail :next_too_far(phrase, next) }
 
   var brief = copy @brief
-  brief.plan[root] = :grown(Outline { ..outline, ending })
-  phrases = grown_again(brief, @phrases, is_reached, seed, must_differ: none) catch _ {
+  brief.plan[scope.original] = :grown(Outline { ..outline, ending })
+  phrases = grown_again(brief, @phrases, scope.is_reached, seed, must_differ: none) catch _ {
     fail :nothing_fits(phrase)
   }
 
   check_rules(brief, phrases)
   @brief = brief
   @phrases = phrases
-  reach.numbers_of(is_reached)
+  reach.numbers_of(scope.is_reached)
 }
 
 // Whether a phrase comes just after a place where the original is heard, would stay as it is, and
 // starts too large a leap from this ending.
 spec fn is_in_the_way(melody: Melody, original: Int, ending: Pitch, phrase: Int) -> Bool {
   1 <= phrase < melody.phrases.size
-    and reach.first_hearing(melody.brief.plan, phrase - 1) == original
+    and original_of(melody.brief.plan, phrase - 1) == original
     and not reach.is_due(melody.brief.plan, melody.is_locked, original, phrase)
     and (melody.phrases[phrase][0].pitch - ending).abs() > melody.brief.limits.max_leap
 }
 
 // The search joins a phrase onto the ending before it. One that stays as it was had no such chance,
 // and may start too far from a new ending.
-fn Melody.first_in_the_way(self, original: Size, ending: Pitch, is_reached: [Bool]) -> Size? {
-  originals = reach.originals(@brief.plan)
+fn Melody.first_in_the_way(self, scope: Scope, ending: Pitch) -> Size? {
+  originals = originals_of(@brief.plan)
   for phrase in 1..@phrases.size {
-    if originals[phrase - 1] != original or is_reached[phrase] { continue }
+    if originals[phrase - 1] != scope.original or scope.is_reached[phrase] { continue }
     if not @brief.limits.allows_leap(ending, @phrases[phrase][0].pitch) { return phrase }
   }
 
   none
 }
 
-// Returns, for each phrase, whether an edit of this one has to grow it again.
-fn Melody.reached_by_edit(self, phrase: Int) -> List<Bool> fails EditError {
-  root = reach.original_of(@brief.plan, @checked(phrase))
-  is_held = reach.held_by(@brief.plan, @is_locked)
-  if is_held[root] { fail :locked(phrase) }
+// What an edit of one phrase takes in. It starts from that phrase's `original`, and `is_reached`
+// says whether each phrase has to be grown again.
+data Scope { original: Size, is_reached: List<Bool> }
 
-  is_reached = reach.reached_from(@brief.plan, root, is_held)
+fn Melody.scope_of_edit(self, phrase: Int) -> Scope fails EditError {
+  original = find_original(@brief.plan, @checked(phrase))
+  is_held = reach.held_by(@brief.plan, @is_locked)
+  if is_held[original] { fail :locked(phrase) }
+
+  is_reached = reach.reached_from(@brief.plan, original, is_held)
   prove every i in 0..@phrases.size {
-    is_reached[i] == reach.is_due(@brief.plan, @is_locked, root, i)
+    is_reached[i] == reach.is_due(@brief.plan, @is_locked, original, i)
   }
 
   prove is_reached[phrase] by {
-    reach.repeats_are_due_together(@brief.plan, @is_locked, root, phrase)
+    reach.repeats_are_due_together(@brief.plan, @is_locked, original, phrase)
   }
 
-  is_reached
+  Scope { original, is_reached }
 }
 
 // The search found no way to fill this phrase.

@@ -1,10 +1,9 @@
 // The terms in which the claims state a melody's rules. None of this is compiled.
 
-import ./brief { Brief, Outline, Part }
+import ./brief { Brief, Outline, Part, original_of }
 import ./chart
 import ./harmony { Harmony }
 import ./note { Note }
-import ./reach
 import ./scale { Pitch }
 import ./variants
 
@@ -92,15 +91,11 @@ pub spec fn come_from_motif(wanted: Brief, notes: [Note]) -> Bool {
 
 // The ticks that the plan gives a phrase. A repeat has those of its original.
 pub spec fn length_of(plan: [Part], phrase: Int) -> Int {
-  if plan.get(reach.first_hearing(plan, phrase)) is some(:grown(outline)) {
-    outline.beats * 480
-  } else {
-    0
-  }
+  if plan.get(original_of(plan, phrase)) is some(:grown(outline)) { outline.beats * 480 } else { 0 }
 }
 
 pub spec fn is_ending_of(plan: [Part], phrase: Int, pitch: Int) -> Bool {
-  plan.get(reach.first_hearing(plan, phrase)) is some(:grown(outline)) and outline.ending == pitch
+  plan.get(original_of(plan, phrase)) is some(:grown(outline)) and outline.ending == pitch
 }
 
 // Whether a grown phrase has this ending, and the brief is otherwise just as it was.

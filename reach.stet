@@ -1,6 +1,6 @@
-// Works out which phrases a regrowth reaches.
+// Works out which phrases an edit reaches, whether it's a regrowth or a change of ending.
 
-import ./brief { Part }
+import ./brief { Part, original_of }
 
 // Returns, for each phrase, whether a lock holds it. A lock on a repeat holds its source too, since
 // the two have to stay identical.
@@ -33,7 +33,7 @@ pub fn held_by(plan: [Part], is_locked: [Bool]) -> List<Bool> {
   }
 
   prove every i in 0..plan.size {
-    if is_held[i] { is_held[first_hearing(plan, i)] }
+    if is_held[i] { is_held[original_of(plan, i)] }
   } by {
     holds_original(plan, is_held, i)
   }
@@ -41,29 +41,33 @@ pub fn held_by(plan: [Part], is_locked: [Bool]) -> List<Bool> {
   is_held
 }
 
-// Returns, for each phrase, whether it's `root` or is made from it, directly or through others. A
-// held phrase isn't reached, and shelters those that are made from it, whose source hasn't changed.
-pub fn reached_from(plan: [Part], root: Size, is_held: [Bool]) -> List<Bool> {
+// Returns, for each phrase, whether it's `original` or is made from it, directly or through others.
+// A held phrase isn't reached, and shelters those that are made from it, whose source hasn't
+// changed.
+pub fn reached_from(plan: [Part], original: Size, is_held: [Bool]) -> List<Bool> {
   proved require is_held.size == plan.size and brief.refers_backward(plan)
   claim result.size == plan.size
   claim every i in 0..plan.size {
-    if result[i] { not is_held[i] and is_made_from(plan, i, root) }
+    if result[i] { not is_held[i] and is_made_from(plan, i, original) }
   }
 
   claim every i, part in plan {
-    if i != root and part is :repeat(source) { result[i] == (result[source] and not is_held[i]) }
+    if i != original and part is :repeat(source) {
+      result[i] == (result[source] and not is_held[i])
+    }
   }
 
   claim every i, part in plan {
     if part is :grown(outline) {
       result[i]
-        == (not is_held[i] and (i == root or (outline.quotes is some(source) and result[source])))
+        == (not is_held[i]
+          and (i == original or (outline.quotes is some(source) and result[source])))
     }
   }
 
   var is_reached = List<Bool>()
   for phrase, part in plan {
-    is_exposed = phrase == root or (part.source() is some(source) and is_reached[source])
+    is_exposed = phrase == original or (part.source() is some(source) and is_reached[source])
     is_reached.push(is_exposed and not is_held[phrase])
   }
 
@@ -83,56 +87,32 @@ pub fn numbers_of(is_reached: [Bool]) -> List<Size> {
   numbers
 }
 
-// Returns the grown phrase that this one sounds the same as, which is itself unless it's a repeat.
-pub fn original_of(plan: [Part], phrase: Size) -> Size {
-  proved require phrase < plan.size and brief.refers_backward(plan)
-  claim result == first_hearing(plan, phrase) and result < plan.size and plan[result] is :grown(_)
-
-  var original = phrase
-  while plan[original] is :repeat(source) { original = source }
-
-  original
-}
-
-// Returns the original of every phrase, in one pass however long the chains of repeats are.
-pub fn originals(plan: [Part]) -> List<Size> {
-  proved require brief.refers_backward(plan)
-  claim result.size == plan.size and every i, each in result { each == first_hearing(plan, i) }
-
-  var found = List<Size>()
-  for phrase, part in plan {
-    found.push(if part is :repeat(source) { found[source] } else { phrase })
-  }
-
-  found
-}
-
 // The claims are written in terms of these definitions, which are never compiled.
 
-// Whether a phrase is `root`, or repeats or quotes it, directly or through others.
-pub spec fn is_made_from(plan: [Part], phrase: Int, root: Int) -> Bool {
+// Whether a phrase is `original`, or repeats or quotes it, directly or through others.
+pub spec fn is_made_from(plan: [Part], phrase: Int, original: Int) -> Bool {
   decreases max(phrase, 0)
 
-  if phrase == root { return true }
+  if phrase == original { return true }
   match plan.get(phrase) {
-    some(:repeat(source)) => source < phrase and is_made_from(plan, source, root)
+    some(:repeat(source)) => source < phrase and is_made_from(plan, source, original)
     some(:grown(outline)) =>
-      outline.quotes is some(source) and source < phrase and is_made_from(plan, source, root)
+      outline.quotes is some(source) and source < phrase and is_made_from(plan, source, original)
     none => false
   }
 }
 
-// Whether regrowing `root` has to grow this phrase again.
-pub spec fn is_due(plan: [Part], is_locked: [Bool], root: Int, phrase: Int) -> Bool {
+// Whether an edit of `original` has to grow this phrase again.
+pub spec fn is_due(plan: [Part], is_locked: [Bool], original: Int, phrase: Int) -> Bool {
   decreases max(phrase, 0)
 
   match plan.get(phrase) {
-    some(:repeat(source)) => source < phrase and is_due(plan, is_locked, root, source)
+    some(:repeat(source)) => source < phrase and is_due(plan, is_locked, original, source)
     some(:grown(outline)) => not is_tied_to_lock(plan, is_locked, phrase)
-      and (phrase == root
+      and (phrase == original
         or (outline.quotes is some(source)
           and source < phrase
-          and is_due(plan, is_locked, root, source)))
+          and is_due(plan, is_locked, original, source)))
     none => false
   }
 }
@@ -140,18 +120,7 @@ pub spec fn is_due(plan: [Part], is_locked: [Bool], root: Int, phrase: Int) -> B
 // Whether a phrase is locked, or has to stay identical to one that is.
 pub spec fn is_tied_to_lock(plan: [Part], is_locked: [Bool], phrase: Int) -> Bool {
   any other in 0..is_locked.size {
-    is_locked[other] and first_hearing(plan, other) == first_hearing(plan, phrase)
-  }
-}
-
-pub spec fn first_hearing(plan: [Part], phrase: Int) -> Int {
-  decreases max(phrase, 0)
-  claim if phrase >= 0 { 0 <= result <= phrase }
-
-  if plan.get(phrase) is some(:repeat(source)) and source < phrase {
-    first_hearing(plan, source)
-  } else {
-    phrase
+    is_locked[other] and original_of(plan, other) == original_of(plan, phrase)
   }
 }
 
@@ -163,18 +132,18 @@ proof fn holds_original(plan: [Part], is_held: [Bool], phrase: Int) {
   }
 
   decreases phrase
-  claim if is_held[phrase] { is_held[first_hearing(plan, phrase)] }
+  claim if is_held[phrase] { is_held[original_of(plan, phrase)] }
 
   if plan[phrase] is :repeat(source) { holds_original(plan, is_held, source) }
 }
 
 // A repeat is grown again just when its original is.
-pub proof fn repeats_are_due_together(plan: [Part], is_locked: [Bool], root: Int, phrase: Int) {
+pub proof fn repeats_are_due_together(plan: [Part], is_locked: [Bool], original: Int, phrase: Int) {
   decreases max(phrase, 0)
-  claim is_due(plan, is_locked, root, phrase)
-    == is_due(plan, is_locked, root, first_hearing(plan, phrase))
+  claim is_due(plan, is_locked, original, phrase)
+    == is_due(plan, is_locked, original, original_of(plan, phrase))
 
   if plan.get(phrase) is some(:repeat(source)) and source < phrase {
-    repeats_are_due_together(plan, is_locked, root, source)
+    repeats_are_due_together(plan, is_locked, original, source)
   }
 }

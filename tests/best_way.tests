@@ -3,7 +3,7 @@
 // each try that on briefs that suit their rule.
 
 import motifs { Brief, Melody, Recipe, Shape }
-import ./model { Sound, first_hearing, sound_of, ways_to_fill }
+import ./model { Sound, original_of, sound_of, ways_to_fill }
 import ./samples { another_ending }
 
 // Whether a phrase may open with this recipe: the first with the motif as it was given, and a
@@ -40,7 +40,7 @@ pub fn expect_best_ways(brief: Brief, seed: Int, asked: [Int]) {
     before = sound_of(melody.phrases[phrase])
     regrown = melody.regrow(phrase, seed) catch :no_alternative(_) { continue }
     for each in regrown {
-      expect_best_way(melody, each, if each == first_hearing(brief, phrase) { before } else { [] })
+      expect_best_way(melody, each, if each == original_of(brief, phrase) { before } else { [] })
     }
   }
 

@@ -83,12 +83,12 @@ fn keeps_limits(brief: Brief, sound: Sound) -> Bool {
     and every i in 1..sound.size { (sound[i].0 - sound[i - 1].0).abs() <= brief.limits.max_leap }
 }
 
-pub fn first_hearing(brief: Brief, phrase: Int) -> Int {
-  if brief.plan[phrase] is :repeat(source) { first_hearing(brief, source) } else { phrase }
+pub fn original_of(brief: Brief, phrase: Int) -> Int {
+  if brief.plan[phrase] is :repeat(source) { original_of(brief, source) } else { phrase }
 }
 
 pub fn outline_of(brief: Brief, phrase: Int) -> Outline {
-  :grown(outline) = brief.plan[first_hearing(brief, phrase)] else panic("it isn't a repeat")
+  :grown(outline) = brief.plan[original_of(brief, phrase)] else panic("it isn't a repeat")
   outline
 }
 
@@ -136,7 +136,7 @@ fn demands_on(brief: Brief, phrase: Int) -> List<Demand> {
   played = accompaniment_of(brief)
   var demands = List<Demand>()
   for place in 0..brief.plan.size {
-    if played.is_empty() or first_hearing(brief, place) != phrase { continue }
+    if played.is_empty() or original_of(brief, place) != phrase { continue }
     end = first_beat_of(brief, place + 1)
     for beat in first_beat_of(brief, place)..end {
       Accompaniment { chord, is_strong, .. } = played[beat]
@@ -230,7 +230,7 @@ pub fn ways_to_fill(brief: Brief, phrase: Int) -> List<Way> {
 // A phrase has to join onto the one before it, wherever it's heard.
 fn can_open(brief: Brief, phrase: Int, variant: Variant) -> Bool {
   every place in 1..brief.plan.size {
-    first_hearing(brief, place) != phrase
+    original_of(brief, place) != phrase
       or (variant.sound[0].0 - outline_of(brief, place - 1).ending).abs() <= brief.limits.max_leap
   }
 }
@@ -316,7 +316,7 @@ pub fn level_on(points: [Level], beat: Int, total_beats: Int) -> Int {
 }
 
 pub fn has_alternative(melody: Melody, phrase: Int) -> Bool {
-  ways = ways_to_fill(melody.brief, first_hearing(melody.brief, phrase))
+  ways = ways_to_fill(melody.brief, original_of(melody.brief, phrase))
   ways.any(way => way.sound != sound_of(melody.phrases[phrase]))
 }
 
@@ -328,9 +328,9 @@ pub fn due_phrases(brief: Brief, locked: Set<Int>, asked: Int) -> List<Int> {
 // Identical phrases change together or not at all. They change if none of them is locked, and one
 // was asked for or they quote a phrase that changes.
 fn should_regrow(brief: Brief, locked: Set<Int>, asked: Int, phrase: Int) -> Bool {
-  original = first_hearing(brief, phrase)
-  if locked.any(other => first_hearing(brief, other) == original) { return false }
-  original == first_hearing(brief, asked)
+  original = original_of(brief, phrase)
+  if locked.any(other => original_of(brief, other) == original) { return false }
+  original == original_of(brief, asked)
     or (brief.plan[original] is :grown(outline)
       and outline.quotes is some(source)
       and should_regrow(brief, locked, asked, source))

@@ -3,7 +3,7 @@
 import motifs {
   Brief, EditError, Harmony, Limits, Melody, Outline, Part, Pitch, Scale, fresh, quote, repeat,
 }
-import ./model { Sound, due_phrases, first_hearing, outline_of, sound_of, ways_to_fill }
+import ./model { Sound, due_phrases, original_of, outline_of, sound_of, ways_to_fill }
 import ./oracle { expect_lawful }
 import ./samples {
   c, cramped_briefs, cramped_briefs_over_chords, f, over, rising_motif, tones, with_motif,
@@ -237,7 +237,7 @@ fn outcome_of(melody: Melody, locked: Set<Int>, phrase: Int, ending: Pitch) -> O
     if not due.has(i) and leap.abs() > brief.limits.max_leap { return :no_join(i) }
   }
 
-  if due.any(i => ways_to_fill(wanted, first_hearing(wanted, i)).is_empty()) { return :no_way }
+  if due.any(i => ways_to_fill(wanted, original_of(wanted, i)).is_empty()) { return :no_way }
   :changed
 }
 
@@ -281,7 +281,6 @@ pub fn expect_models_ending(
 
 pub fn with_ending(brief: Brief, phrase: Int, ending: Pitch) -> Brief {
   var changed = copy brief
-  changed.plan[first_hearing(brief, phrase)] =
-    :grown(Outline { ..outline_of(brief, phrase), ending })
+  changed.plan[original_of(brief, phrase)] = :grown(Outline { ..outline_of(brief, phrase), ending })
   changed
 }

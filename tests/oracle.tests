@@ -68,7 +68,7 @@ fn expect_curves_loudness(melody: Melody) {
   lengths = List.filled_by(brief.plan.size, phrase => Int(outline_of(brief, phrase).beats))
   total = lengths.sum()
   for phrase, notes in melody.phrases {
-    first_beat = lengths[..model.first_hearing(brief, phrase)].sum()
+    first_beat = lengths[..model.original_of(brief, phrase)].sum()
     for note in notes {
       level = model.level_on(brief.intensity, first_beat + note.start / 480, total)
       is_accented = match brief.harmony {
