@@ -61,7 +61,7 @@ pub fn Grower.grow(self, phrase: Size, quoted: Quoted?, unlike: [Note] = []) -> 
   backing = @chart.map(each => Backing.new(each, @scale, slot.heard_at, slot.beats))
   goal = Goal { beats: slot.beats, ending: slot.ending, follows: slot.follows, unlike, backing }
   levels = @levels_in(slot)
-  setting = Setting { phrase, levels, home: @home, quoted, replaces: unlike, backing }
+  setting = Setting { phrase, levels, home: @home, quoted, unlike, backing }
   figures = try search.cheapest(@material, goal, Taste.new(@material, setting, @seed))
   figures.flat_map(figure => notes_of(figure, setting))
 }

@@ -21,14 +21,14 @@ fn Quoted.has_shape_of(self, figure: Figure) -> Bool {
 }
 
 // What's known of a phrase before it's grown. `levels` has the intensity on each of its beats, and
-// `home` is the pitch that the melody lives around. If it's being regrown, `replaces` has its old
-// notes. It has a backing if the brief has a harmony.
+// `home` is the pitch that the melody lives around. If it has to sound different, `unlike` has
+// its old notes. It has a backing if the brief has a harmony.
 pub data Setting {
   phrase: Size,
   levels: [Level],
   home: Int,
   quoted: Quoted?,
-  replaces: [Note],
+  unlike: [Note],
   backing: read Backing? = none,
 }
 
@@ -198,7 +198,7 @@ fn Taste.of_straying(self, figure: Figure) -> Int {
 
 // A regrown phrase should differ by more than a note or two.
 fn Taste.of_staleness(self, figure: Figure) -> Int {
-  if figure.is_heard_in(@setting.replaces) { 25 } else { 0 }
+  if figure.is_heard_in(@setting.unlike) { 25 } else { 0 }
 }
 
 // A figure shouldn't straddle a bar line, or have its rhythm changed to reach the next beat.

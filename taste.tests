@@ -10,7 +10,7 @@ const whole = Shape { first: 0, last: 4, is_flipped: false }
 fn sample_material() -> Material { Material.new(song().motif, song().scale, song().limits) }
 
 fn steady(levels: [Level]) -> Setting {
-  Setting { phrase: 1, levels, home: 64, quoted: none, replaces: [] }
+  Setting { phrase: 1, levels, home: 64, quoted: none, unlike: [] }
 }
 
 // A join depends only on the recipes, and on the pitches that meet.
