@@ -1,19 +1,70 @@
-// Grows the notes of one phrase at a time.
+// Grows the notes of a plan's phrases, for a new melody or for an edit.
 
 import ./backing { Backing }
 import ./beats { beat }
-import ./brief { Brief, refers_backward }
+import ./brief { Brief, Outline, refers_backward }
 import ./chart { Chart }
 import ./curve { Level }
 import ./layout { Slot, lay_out }
 import ./note { Ancestry, Note }
+import ./promises
 import ./scale { Scale }
 import ./search { Figure, Goal }
 import ./taste { Quoted, Setting, Taste }
 import ./variants { Material, Variant }
 
-pub type Grower {
-  pub readonly material: Material,
+// The search found no way to fill this phrase.
+pub data Unfilled { phrase: Size }
+
+// Grows each phrase that's reached, and keeps the rest as they were `before`. The phrase
+// `must_differ` never sounds as it did. The brief has to have passed its check.
+pub fn grow_phrases(
+  wanted: Brief,
+  before: [List<Note>],
+  is_reached: [Bool],
+  seed: Int,
+  must_differ: Size? = none,
+) -> List<List<Note>> fails Unfilled {
+  proved require before.size == wanted.plan.size and is_reached.size == wanted.plan.size
+  proved require refers_backward(wanted.plan)
+  proved require every notes in before { promises.come_from_motif(wanted, notes) }
+  claim if succeeds {
+    result.size == before.size and every i, notes in result { is_reached[i] or notes == before[i] }
+  }
+
+  claim if succeeds {
+    every notes in result { promises.come_from_motif(wanted, notes) }
+  }
+
+  claim if succeeds {
+    every i, part in wanted.plan {
+      if is_reached[i] and part is :repeat(source) { result[i] == result[source] }
+    }
+  }
+
+  growing = Grower.new(wanted, seed)
+  var phrases = copy before
+  for phrase, part in wanted.plan {
+    if not is_reached[phrase] { continue }
+    unlike: [Note] = if phrase == must_differ { before[phrase] } else { [] }
+    phrases[phrase] = match part {
+      :grown(outline) => growing.grow(phrase, quoted_by(outline, phrases), unlike)
+        else fail Unfilled { phrase }
+      :repeat(source) => copy phrases[source]
+    }
+  }
+
+  phrases
+}
+
+fn quoted_by(outline: Outline, phrases: [List<Note>]) -> Quoted? {
+  source = try outline.quotes
+  Quoted { phrase: source, recipes: note.recipes_by_beat(phrases[source]) }
+}
+
+// What all of a melody's phrases are grown from.
+type Grower {
+  material: Material,
   scale: Scale,
   slots: List<Slot>,
   intensity: List<Level>,
@@ -22,8 +73,7 @@ pub type Grower {
   seed: Int,
 }
 
-// The brief has to have passed its check.
-pub fn Grower.new(wanted: Brief, seed: Int) -> Grower {
+fn Grower.new(wanted: Brief, seed: Int) -> Grower {
   proved require refers_backward(wanted.plan)
   claim every variant in result.material.variants {
     variants.is_derived(variant, wanted.motif, wanted.scale)
@@ -49,7 +99,7 @@ fn home_pitch(slots: [Slot]) -> Int {
 
 // Returns the notes of a phrase that isn't a repeat, timed from its own start, or none if nothing
 // fits. They never sound the same as `unlike`.
-pub fn Grower.grow(self, phrase: Size, quoted: Quoted?, unlike: [Note] = []) -> List<Note>? {
+fn Grower.grow(self, phrase: Size, quoted: Quoted?, unlike: [Note]) -> List<Note>? {
   claim if result is some(notes) {
     every each in notes {
       each.ancestry.grown_in == phrase
@@ -110,7 +160,7 @@ fn is_accented(figure: Figure, tick: Int, setting: Setting) -> Bool {
 }
 
 // Whether a note has the pitch and the ancestry of one of the variant's.
-pub spec fn is_note_of(each: Note, variant: Variant) -> Bool {
+spec fn is_note_of(each: Note, variant: Variant) -> Bool {
   each.ancestry.recipe == variant.recipe and any mine in variant.notes {
     each.pitch == mine.pitch
       and each.ancestry.motif_note == mine.motif_note

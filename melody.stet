@@ -5,14 +5,13 @@ import ./brief {
   refers_backward,
 }
 import ./chart
-import ./grower { Grower }
+import ./grower { grow_phrases }
 import ./harmony { Harmony, HeardChord, are_heard }
 import ./note { Note }
 import ./promises { notes_before, start_of }
 import ./reach
 import ./rules
 import ./scale { Pitch }
-import ./taste { Quoted }
 
 // `phrases` has the notes of each phrase in the plan, timed from that phrase's own start.
 pub type Melody {
@@ -78,16 +77,9 @@ pub fn Melody.grow(take brief: Brief, seed: Int) -> Melody fails BriefError uses
 
   brief.check()
 
-  growing = Grower.new(brief, seed)
-  var phrases = List<List<Note>>()
-  for phrase, part in brief.plan {
-    notes = match part {
-      :grown(outline) =>
-        growing.grow(phrase, quoted_by(outline, phrases)) else fail :nothing_fits(phrase)
-      :repeat(source) => copy phrases[source]
-    }
-
-    phrases.push(notes)
+  silent = List.filled(brief.plan.size, List<Note>())
+  phrases = grow_phrases(brief, silent, List.filled(brief.plan.size, true), seed) catch unfilled {
+    fail :nothing_fits(unfilled.phrase)
   }
 
   check_rules(brief, phrases)
@@ -152,7 +144,7 @@ pub fn Melody.regrow(edit self, phrase: Int, seed: Int) -> List<Size> fails Edit
   }
 
   Scope { original, is_reached } = @scope_of_edit(phrase)
-  phrases = grown_again(@brief, @phrases, is_reached, seed, must_differ: original) catch unfilled {
+  phrases = grow_phrases(@brief, @phrases, is_reached, seed, must_differ: original) catch unfilled {
     if unfilled.phrase == original { fail :no_alternative(phrase) }
     panic("a phrase that fits its brief has a way to grow, whatever it quotes")
   }
@@ -240,7 +232,7 @@ pub fn Melody.change_ending(edit self, phrase: Int, ending: Pitch, seed: Int) ->
 
   var brief = copy @brief
   brief.plan[scope.original] = :grown(Outline { ..outline, ending })
-  phrases = grown_again(brief, @phrases, scope.is_reached, seed, must_differ: none) catch _ {
+  phrases = grow_phrases(brief, @phrases, scope.is_reached, seed) catch _ {
     fail :nothing_fits(phrase)
   }
 
@@ -292,60 +284,11 @@ fn Melody.scope_of_edit(self, phrase: Int) -> Scope fails EditError {
   Scope { original, is_reached }
 }
 
-// The search found no way to fill this phrase.
-data Unfilled { phrase: Size }
-
-// Returns the phrases, with each one that's reached grown again to this brief. The phrase
-// `must_differ` never sounds as it did.
-fn grown_again(
-  brief: Brief,
-  before: [List<Note>],
-  is_reached: [Bool],
-  seed: Int,
-  must_differ: Size?,
-) -> List<List<Note>> fails Unfilled {
-  proved require before.size == brief.plan.size and is_reached.size == brief.plan.size
-  proved require refers_backward(brief.plan)
-  proved require every notes in before { promises.come_from_motif(brief, notes) }
-  claim if succeeds {
-    result.size == before.size and every i, notes in result { is_reached[i] or notes == before[i] }
-  }
-
-  claim if succeeds {
-    every notes in result { promises.come_from_motif(brief, notes) }
-  }
-
-  claim if succeeds {
-    every i, part in brief.plan {
-      if is_reached[i] and part is :repeat(source) { result[i] == result[source] }
-    }
-  }
-
-  growing = Grower.new(brief, seed)
-  var phrases = copy before
-  for phrase, part in brief.plan {
-    if not is_reached[phrase] { continue }
-    unlike: [Note] = if phrase == must_differ { before[phrase] } else { [] }
-    phrases[phrase] = match part {
-      :grown(outline) => growing.grow(phrase, quoted_by(outline, phrases), unlike)
-        else fail Unfilled { phrase }
-      :repeat(source) => copy phrases[source]
-    }
-  }
-
-  phrases
-}
-
 // The search isn't proved, so whatever it proposes is checked before anyone can see it.
 fn check_rules(brief: Brief, phrases: [List<Note>]) {
   claim promises.meets_brief(brief, phrases)
 
   if not rules.are_kept(brief, phrases) { panic("the search proposed notes that break the brief") }
-}
-
-fn quoted_by(outline: Outline, phrases: [List<Note>]) -> Quoted? {
-  source = try outline.quotes
-  Quoted { phrase: source, recipes: note.recipes_by_beat(phrases[source]) }
 }
 
 // Returns all of the notes in order, timed from the start of the melody.
