@@ -5,6 +5,7 @@ pub module
 import ./beats as timing
 import ./brief
 import ./curve
+import ./edit_error
 import ./harmony
 import ./melody
 import ./note
@@ -38,7 +39,7 @@ pub type Recipe = variants.Recipe
 pub type Shape = variants.Shape
 pub type Ornament = ornaments.Ornament
 pub type BriefError = brief.BriefError
-pub type EditError = melody.EditError
+pub type EditError = edit_error.EditError
 
 // A phrase that's grown from the motif alone.
 pub fn fresh(beats: Beats, ending: Pitch) -> Part { :grown(Outline { beats, ending }) }
