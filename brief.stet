@@ -147,6 +147,8 @@ pub fn Brief.check(self) fails BriefError {
     every mistake: BriefError { not has_mistake(self, mistake) }
   }
 
+  // `has_mistake` counts only the first leap that's too large. This rules out every such leap
+  // without going through that definition, so a slip there can't let one in.
   claim if succeeds {
     every note in 0..@motif.size { not is_leapt_to(self, note) }
   }

@@ -45,7 +45,9 @@ pub fn Melody.grow(take brief: Brief, seed: Int) -> Melody fails BriefError uses
     every mistake: BriefError { not has_mistake(old brief, mistake) }
   }
 
-  // The limit on leaps never shuts the motif out of its own melody.
+  // The limit on leaps never shuts the motif out of its own melody. The claim above only rules out
+  // a first leap that's too large, since that's how the mistake is defined. This one covers every
+  // leap, so it would still catch a slip in that definition.
   claim if succeeds or fails :nothing_fits(_) {
     every i in 0..(old brief).motif.size { not is_leapt_to(old brief, i) }
   }
