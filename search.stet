@@ -37,19 +37,24 @@ pub fn Figure.ticks_of(self, note_number: Size) -> Int {
   if is_last { @last_note_ticks() } else { @variant.notes[note_number].ticks }
 }
 
+// The ticks of the phrase on which one of the figure's notes starts and stops sounding.
+fn Figure.span_of(self, note_number: Size) -> (Int, Int) {
+  start = @start * beat + @variant.notes[note_number].start
+  (start, start + @ticks_of(note_number))
+}
+
 // The clashes of one of the figure's notes, for as long as it sounds here.
 pub fn Figure.clashes(self, note_number: Size, backing: Backing) -> Clashes {
-  mine = @variant.notes[note_number]
-  start = @start * beat + mine.start
-  backing.clashes(mine.pitch, start, start + @ticks_of(note_number))
+  (start, end) = @span_of(note_number)
+  backing.clashes(@variant.notes[note_number].pitch, start, end)
 }
 
 // The ticks for which the figure plays a chord's wrong third.
 pub fn Figure.wrong_ticks(self, backing: Backing) -> Int {
   var total = 0
   for i, mine in @variant.notes {
-    start = @start * beat + mine.start
-    total += backing.wrong_ticks(mine.pitch, start, start + @ticks_of(i))
+    (start, end) = @span_of(i)
+    total += backing.wrong_ticks(mine.pitch, start, end)
   }
 
   total
@@ -103,7 +108,7 @@ pub fn cheapest(material: Material, goal: Goal, costs: any Costs) -> List<Figure
   for start in 0..goal.beats {
     for index, variant in material.variants {
       if can_continue(material, goal, variant, start) {
-        extend(edit routes_to, material, goal, costs, index, Figure {
+        place(edit routes_to, material, goal, costs, index, Figure {
           variant,
           start,
           beats: variant.beats(),
@@ -111,7 +116,7 @@ pub fn cheapest(material: Material, goal: Goal, costs: any Costs) -> List<Figure
       }
 
       if can_close(material, goal, variant, start) {
-        extend(edit routes_to, material, goal, costs, index, Figure {
+        place(edit routes_to, material, goal, costs, index, Figure {
           variant,
           start,
           beats: goal.beats - start,
@@ -144,9 +149,9 @@ fn fits_strong_beats(goal: Goal, figure: Figure) -> Bool {
   every i in 0..figure.variant.notes.size { figure.clashes(i, backing).strong == 0 }
 }
 
-// Adds a figure, if it fits the chords, to each route that can lead into it. `index` is its
-// variant's place in the material.
-fn extend(
+// Offers each route that ends with this figure, if it fits the chords. `index` is its variant's
+// place in the material.
+fn place(
   edit routes_to: [List<Route>],
   material: Material,
   goal: Goal,
@@ -156,42 +161,61 @@ fn extend(
 ) {
   if not fits_strong_beats(goal, figure) { return }
 
-  Figure { variant, start, .. } = figure
   alone = Route {
     cost: costs.of_figure(figure),
-    pitch: variant.last_note().pitch,
+    pitch: figure.variant.last_note().pitch,
     is_new: not figure.is_heard_in(goal.unlike),
     variant: index,
-    start,
+    start: figure.start,
     previous: none,
   }
 
-  if start == 0
-      and goal.follows.all(pitch => material.limits.allows_leap(pitch, variant.first_pitch())) {
-    entry = Cost { dislike: goal.follows.sum(pitch => costs.of_entry(pitch, variant)) }
+  if figure.start > 0 {
+    routes_to.edit_two(figure.start, figure.end(), (before, rivals) => {
+      offer_joins(edit rivals, before, alone, material, costs)
+    })
+  } else if entry_cost(material, goal, costs, figure.variant) is some(entry) {
     offer(edit routes_to[figure.end()], Route { ..alone, cost: entry.plus(alone.cost) })
   }
+}
 
-  // All of these reach the same pitch, so a new one is only worth offering if it's the cheapest
-  // yet.
-  var least: Cost? = none
-  for previous in 0..routes_to[start].size {
-    route = routes_to[start][previous]
+// What it costs to open the phrase with a variant, or none if that's too large a leap from any of
+// the pitches that the phrase follows.
+fn entry_cost(material: Material, goal: Goal, costs: any Costs, opening: Variant) -> Cost? {
+  if not goal.follows.all(heard => material.limits.allows_leap(heard, opening.first_pitch())) {
+    return none
+  }
+
+  Cost { dislike: goal.follows.sum(heard => costs.of_entry(heard, opening)) }
+}
+
+// Joins a figure onto each route `before` it that can lead into it, and offers the results. `alone`
+// is the route that has only that figure.
+fn offer_joins(
+  edit rivals: List<Route>,
+  before: [Route],
+  alone: Route,
+  material: Material,
+  costs: any Costs,
+) {
+  variant = material.variants[alone.variant]
+  var cheapest_new: Cost? = none
+  for previous, route in before {
     if not material.limits.allows_leap(route.pitch, variant.first_pitch()) { continue }
-    join = costs.of_join(material.variants[route.variant], variant)
-    cost = Cost { ..route.cost, dislike: route.cost.dislike + join }
+    join = Cost { dislike: costs.of_join(material.variants[route.variant], variant) }
+    lead_in = route.cost.plus(join)
     is_new = route.is_new or alone.is_new
+
+    // This only saves time. All of the new routes reach the same state, so `offer` would drop any
+    // that isn't the cheapest yet. One that isn't new reaches another state, so it mustn't skip a
+    // new one or be skipped for one. There's at most one of those, since it has to sound just like
+    // `unlike`.
     if is_new {
-      if least is some(earlier) and earlier <= cost { continue }
-      least = cost
+      if cheapest_new is some(least) and least <= lead_in { continue }
+      cheapest_new = lead_in
     }
 
-    offer(edit routes_to[figure.end()], Route {
-      ..alone,
-      cost: cost.plus(alone.cost),
-      is_new,
-      previous,
-    })
+    offer(edit rivals, Route { ..alone, cost: lead_in.plus(alone.cost), is_new, previous })
   }
 }
 
