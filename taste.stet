@@ -11,7 +11,7 @@ import ./note { Note }
 import ./ornaments { Ornament }
 import ./scale { Pitch }
 import ./search { Cost, Costs, Figure }
-import ./variants { Limits, Material, Recipe, Variant }
+import ./variants { Limits, Material, Recipe, Shape, Variant }
 
 // An earlier phrase to quote, with the recipe of each of its figures by the beat that it starts on.
 pub data Quoted { phrase: Size, recipes: Map<Int, Recipe> }
@@ -114,21 +114,30 @@ table of_interval(semitones: Int) -> Int {
   else   => 4 * semitones.abs()
 }
 
+// What the busiest variant earns for each beat at level 100, in two parts. One grows in step with
+// the level and the other with its square, so that the calm earns little: 4 and 2 at level 20.
+const linear_credit = 20
+const square_credit = 50
+
 // Every note earns a credit that grows with the intensity, whichever shape or ornament has it. That
 // has to outweigh the level's other effects, such as on the register, or they'd thin some motifs
-// out. Whatever the motif, its busiest variant earns 6 a beat at level 20, and 70 at level 100.
+// out.
 fn Taste.credit_for_notes(self, figure: Figure) -> Int {
-  level = @level(figure)
-  level * (level + 40) * figure.variant.notes.size * @note_spacing / (200 * beat)
+  // The level is a percentage. Everything is divided at the end, so that it's only rounded once.
+  percent = @level(figure)
+  rate = linear_credit * percent * 100 + square_credit * percent * percent
+
+  // Notes are measured by how long the busiest variant would take to play as many, so that the
+  // credit has the same size whatever the motif.
+  busy_ticks = figure.variant.notes.size * @note_spacing
+  rate * busy_ticks / (100 * 100 * beat)
 }
 
 // Fragments press forward, so they suit the second half of a phrase. They suit high intensity too,
 // unless they're thinner than the motif.
 fn Taste.of_shape(self, figure: Figure) -> Int {
-  shape = figure.variant.recipe.shape
-  shape_number = 2 * (shape.first + shape.last) + if shape.is_flipped { 1 } else { 0 }
-  fancy =
-    dislike(@mood_seed, shape_number, 16) + dislike(@whim_seeds[figure.start], shape_number, 28)
+  shape = Subject.shape(figure.variant.recipe.shape)
+  fancy = draw(@mood_seed, shape, 16) + draw(@whim_seeds[figure.start], shape, 28)
   if not @is_fragment(figure) { return fancy }
 
   is_thin = figure.variant.notes.size * @material.motif_beats < @material.motif_size * figure.beats
@@ -140,12 +149,13 @@ fn Taste.of_shape(self, figure: Figure) -> Int {
 // which one adds the most depends on the motif.
 fn Taste.of_ornament(self, figure: Figure) -> Int {
   ornament = figure.variant.recipe.ornament
-
-  // Shapes have the numbers from 0 up.
-  whim = dislike(@whim_seeds[figure.start], -1 - Int(ornament), 10)
+  whim = draw(@whim_seeds[figure.start], :ornament(ornament), 10)
   whim + max(level_for(ornament) - @level(figure), 0) / 3
 }
 
+// Being plain is never out of place, but only the differences between these costs matter. Below its
+// level, a plain figure's cost rises as fast as the others', so its lead stops growing. That keeps
+// the levels from 0 to 20 about as calm as each other.
 table level_for(ornament: Ornament) -> Level {
   :plain   => 20
   :passing => 55
@@ -158,9 +168,22 @@ fn Taste.of_register(self, figure: Figure) -> Int {
   3 * (notes.sum(note => Int(note.pitch)) - @aims[figure.middle()] * notes.size).abs() / notes.size
 }
 
-// Returns a number below the limit, which is always the same for one seed and subject.
-fn dislike(seed: u64, subject: Int, limit: Int) -> Int {
-  var rng = random.stream(seed, subject)
+// What a mood or a whim is about.
+type Subject = shape(Shape) | ornament(Ornament)
+
+// Each subject has its own stream of a seed's random numbers, so that their draws are unrelated.
+// Ornaments count down from -1, and shapes up from 0. A shape is the motif's head or its tail, so
+// no two that are the same way up have the same sum of ends.
+fn Subject.stream(self) -> Int {
+  match self {
+    :ornament(ornament) => -1 - Int(ornament)
+    :shape(shape) => 2 * (shape.first + shape.last) + if shape.is_flipped { 1 } else { 0 }
+  }
+}
+
+// Returns a random number below the limit, which is always the same for one seed and subject.
+fn draw(seed: u64, subject: Subject, limit: Int) -> Int {
+  var rng = random.stream(seed, subject.stream())
   rng.below(limit)
 }
 

@@ -3,7 +3,7 @@
 import ./chart { Chart }
 import ./harmony { Chord, Harmony }
 import ./tests/samples { song }
-import ./variants { Shape, VariantNote }
+import ./variants { VariantNote }
 
 const whole = Shape { first: 0, last: 4, is_flipped: false }
 
