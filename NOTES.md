@@ -21,7 +21,7 @@ These hold when a melody is grown, and after every edit, which is a regrowth or 
 
 ## Other rules
 ### The brief
-- A motif has no rests, and nor does a melody. A motif outside the range is shifted into it.
+- A motif has no rests, and nor does a melody.
 - A motif's leaps are judged as it's given, so one that's too large is refused even if a shift would
   narrow it. Any other mistake in the brief is named first.
 - A note, a phrase, a chord or a bar lasts at most 2^28 - 1 ticks (559,240 beats), the longest wait
@@ -39,7 +39,6 @@ These hold when a melody is grown, and after every edit, which is a regrowth or 
   phrase.
 - Ornaments divide only a note that's a whole number of sixteenths, so they leave alone triplets and
   notes that were played off the beat.
-- Every variant starts on a beat, so its last note is held until the next beat.
 - Variants prefer to keep within the bars, and each bar line that one crosses counts against it. So
   a long motif is heard whole less often in short bars. Without a harmony, a bar is as long as the
   motif.
@@ -66,10 +65,10 @@ These hold when a melody is grown, and after every edit, which is a regrowth or 
   level 100. Without a harmony, the first note of each variant gets 8 more. With one, each note
   that's struck just as a bar begins does.
 - A higher intensity favors whichever variants have the most notes to the beat, so a climax leans on
-  the motif's quickest part. Levels up to 20 are all about as calm as each other. Among them the
-  change of register can cost a motif of long notes a few percent of its notes.
-- A repeat keeps the intensity and the accents of its first hearing, wherever its own bar lines
-  fall.
+  the motif's quickest part.
+- Levels up to 20 are all about as calm as each other. Among them the change of register can cost a
+  motif of long notes a few percent of its notes.
+- A repeat keeps the accents of its first hearing, wherever its own bar lines fall.
 
 ### Chords
 - Bars and chords run from the melody's first beat, straight across the phrases. With no chords,
